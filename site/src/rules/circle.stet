@@ -1,0 +1,63 @@
+// The circle has a spot for each dancer of the larger role, who are its movers. The smaller role
+// are its hosts, who keep their spots. A spot without a host is a waiting spot.
+import ./dancers { Dancer, Headcount, Role, max_headcount }
+
+// Spots are counted from zero, clockwise from the top.
+pub type Spot = Int where 0 <= it < max_headcount
+
+pub data Circle { leaders: Headcount, followers: Headcount } where leaders + followers > 0
+
+pub fn Circle.headcount(self, role: Role) -> Headcount {
+  if role == :leader { @leaders } else { @followers }
+}
+
+pub fn Circle.has(self, dancer: Dancer) -> Bool { 0 <= dancer.index < @headcount(dancer.role) }
+
+pub fn Circle.dancers(self, role: Role) -> List<Dancer> {
+  List.filled_by(@headcount(role), index => Dancer { role, index })
+}
+
+// When the numbers are even either role could move, and by custom it's the followers.
+pub fn Circle.movers(self) -> Role {
+  if @leaders > @followers { :leader } else { :follower }
+}
+
+pub fn Circle.hosts(self) -> Role { @movers().other() }
+
+pub fn Circle.size(self) -> Headcount { max(@leaders, @followers) }
+
+pub fn Circle.couples(self) -> Headcount { min(@leaders, @followers) }
+
+pub fn Circle.waiting_count(self) -> Headcount { @size() - @couples() }
+
+// The hosts are spaced as evenly as whole spots allow, which spreads the waiting spots too.
+pub fn Circle.home_of(self, host: Int) -> Spot {
+  proved require 0 <= host < @couples()
+  claim result < @size()
+
+  host * @size() / @couples()
+}
+
+// How many hosts stand at the spots below this one.
+fn Circle.hosts_before(self, spot: Headcount) -> Int { (spot * @couples() + @size() - 1) / @size() }
+
+// The index of the host who stands at a spot, or none for a waiting spot.
+pub fn Circle.host_at(self, spot: Spot) -> Int? {
+  proved require spot < @size()
+  claim if result is some(host) { 0 <= host < @couples() and @home_of(host) == spot }
+  claim every host in 0..@couples() {
+    if @home_of(host) == spot { result == host }
+  }
+
+  host = @hosts_before(spot)
+  if @hosts_before(spot + 1) > host { host } else { none }
+}
+
+pub fn Circle.waiting_spots(self) -> List<Int> {
+  var spots = List<Int>()
+  for spot in 0..@size() {
+    if @host_at(spot) is none { spots.push(spot) }
+  }
+
+  spots
+}
