@@ -1,0 +1,73 @@
+// What happens over a full cycle, which lasts until everyone is back where they began.
+//
+// If the step and the circle's size share a factor, a mover only ever lands on spots that are a
+// multiple of it apart. The movers are then split into that many loops, which never mix.
+import ./dancers { Dancer, Headcount, follower, leader }
+import ./rotation { Rotation }
+
+part proofs/cycle
+
+pub fn loop_count(rotation: Rotation) -> Headcount {
+  claim result >= 1
+
+  rotation.circle.size().gcd(rotation.step)
+}
+
+// In rounds. It's also the number of spots in each loop.
+pub fn cycle_length(rotation: Rotation) -> Headcount {
+  claim result >= 1
+
+  rotation.circle.size() / loop_count(rotation)
+}
+
+// A host belongs to the loop whose movers visit their spot.
+pub fn loop_of(rotation: Rotation, dancer: Dancer) -> Int {
+  proved require rotation.circle.has(dancer)
+
+  rotation.spot_of(dancer, 0) % loop_count(rotation)
+}
+
+pub spec fn meet_within(rotation: Rotation, a: Dancer, b: Dancer, rounds: Size) -> Bool {
+  require rotation.circle.has(a)
+
+  any round in 0..rounds { rotation.partner_of(a, round) == b }
+}
+
+pub spec fn everyone_meets(rotation: Rotation) -> Bool {
+  every l in 0..rotation.circle.leaders {
+    every f in 0..rotation.circle.followers {
+      meet_within(rotation, leader(l), follower(f), cycle_length(rotation))
+    }
+  }
+}
+
+// A step is complete if every leader meets every follower over its cycle. In a class that lacks a
+// role nobody dances at all, and no step deserves the name.
+pub fn is_complete(rotation: Rotation) -> Bool {
+  claim result == (rotation.circle.couples() > 0 and everyone_meets(rotation))
+
+  proof one_loop_is_what_it_takes(rotation)
+  rotation.circle.couples() > 0 and loop_count(rotation) == 1
+}
+
+// The cycle ends at the first round in which a mover is back at their first spot.
+pub proof fn a_cycle_brings_everyone_home(rotation: Rotation, mover: Dancer, round: Size) {
+  require rotation.circle.has(mover), mover.role == rotation.circle.movers()
+  require 0 < round <= cycle_length(rotation)
+  claim (rotation.spot_of(mover, round) == rotation.spot_of(mover, 0))
+    == (round == cycle_length(rotation))
+
+  returns_after_a_cycle(rotation, mover.index)
+  if round < cycle_length(rotation) { visits_once(rotation, mover.index, 0, round) }
+}
+
+// Partners are always of the same loop, however long the class goes on.
+pub proof fn loops_never_mix(rotation: Rotation, dancer: Dancer, round: Size) {
+  require rotation.circle.has(dancer)
+  claim if rotation.partner_of(dancer, round) is some(partner) {
+    rotation.circle.has(partner) and loop_of(rotation, partner) == loop_of(rotation, dancer)
+  }
+
+  stays_in_loop(rotation, dancer, round)
+  if rotation.partner_of(dancer, round) is some(partner) { stays_in_loop(rotation, partner, round) }
+}
