@@ -39,7 +39,9 @@ pub fn Circle.home_of(self, host: Int) -> Spot {
 }
 
 // How many hosts stand at the spots below this one.
-fn Circle.hosts_before(self, spot: Headcount) -> Int { (spot * @couples() + @size() - 1) / @size() }
+pub fn Circle.hosts_before(self, spot: Headcount) -> Int {
+  (spot * @couples() + @size() - 1) / @size()
+}
 
 // The index of the host who stands at a spot, or none for a waiting spot.
 pub fn Circle.host_at(self, spot: Spot) -> Int? {

@@ -71,3 +71,22 @@ pub proof fn loops_never_mix(rotation: Rotation, dancer: Dancer, round: Size) {
   stays_in_loop(rotation, dancer, round)
   if rotation.partner_of(dancer, round) is some(partner) { stays_in_loop(rotation, partner, round) }
 }
+
+// With a complete step, a mover is at each spot in just one round of the cycle, which is this.
+pub spec fn only_round_at(rotation: Rotation, mover: Dancer, spot: Int) -> Int {
+  require is_complete(rotation), rotation.circle.has(mover), mover.role == rotation.circle.movers()
+  require 0 <= spot < rotation.circle.size()
+  claim 0 <= result < rotation.circle.size()
+  claim every round in 0..rotation.circle.size() {
+    (rotation.spot_of(mover, round) == spot) == (round == result)
+  }
+
+  found = arrival(rotation, mover.index, spot)
+  prove every round in 0..rotation.circle.size() {
+    if round != found { rotation.spot_of(mover, round) != spot }
+  } by {
+    visits_once(rotation, mover.index, min(round, found), max(round, found))
+  }
+
+  found
+}

@@ -1,0 +1,49 @@
+// A dance card is one dancer's evening: who they're with in each round, and what that adds up to.
+import ./cycle { cycle_length, is_complete }
+import ./dancers { Dancer }
+import ./rotation { Rotation }
+
+part proofs/cards
+
+// A round without a partner is a wait.
+pub data Card { dancer: Dancer, partners: List<Dancer?> }
+
+pub fn card_of(rotation: Rotation, dancer: Dancer, rounds: Size) -> Card {
+  proved require rotation.circle.has(dancer)
+  claim result.dancer == dancer and result.partners.size == rounds
+  claim every round in 0..rounds { result.partners[round] == rotation.partner_of(dancer, round) }
+
+  Card { dancer, partners: List.filled_by(rounds, round => rotation.partner_of(dancer, round)) }
+}
+
+pub fn Card.waits(self) -> Size { @partners.count(partner => partner is none) }
+
+pub fn Card.dances(self) -> Size { @partners.size - @waits() }
+
+// Each partner once, in the order that they're first met.
+pub fn Card.met(self) -> Set<Dancer> { Set.of(@partners.filter_map(partner => partner)) }
+
+// The most rounds in a row without a partner.
+pub fn Card.longest_wait(self) -> Int {
+  var longest = 0, run = 0
+  for partner in @partners {
+    run = if partner is none { run + 1 } else { 0 }
+    longest = max(longest, run)
+  }
+
+  longest
+}
+
+// Over the cycle of a complete step, dancers in the same role wait equally often: each mover once
+// for every waiting spot, and each host never.
+pub proof fn waits_are_equal(rotation: Rotation, a: Dancer, b: Dancer) {
+  require is_complete(rotation), rotation.circle.has(a), rotation.circle.has(b), a.role == b.role
+
+  spec rounds = cycle_length(rotation)
+  claim card_of(rotation, a, rounds).waits() == card_of(rotation, b, rounds).waits()
+  claim card_of(rotation, a, rounds).waits()
+    == rotation.circle.headcount(a.role) - rotation.circle.couples()
+
+  waits_in_a_cycle(rotation, a)
+  waits_in_a_cycle(rotation, b)
+}
