@@ -1,0 +1,93 @@
+// What a teacher could change: the step, or who dances which role.
+import ./cards { card_of }
+import ./circle { Circle }
+import ./cycle { cycle_length, is_complete, loop_count }
+import ./dancers { Dancer, Headcount, max_headcount }
+import ./rotation { Rotation, Step }
+
+// How many different couples dance in the first rounds. None repeats until the cycle is over.
+pub fn pairs_met(rotation: Rotation, rounds: Size) -> Int {
+  min(rounds, cycle_length(rotation)) * rotation.circle.couples()
+}
+
+pub fn pairs_possible(circle: Circle) -> Int { circle.leaders * circle.followers }
+
+// The most rounds in a row that anyone waits with a complete step. All the movers walk the same
+// path, so one will do, and two cycles catch a wait that runs from one cycle into the next.
+pub fn longest_wait(rotation: Rotation) -> Int {
+  mover = Dancer { role: rotation.circle.movers(), index: 0 }
+  card_of(rotation, mover, 2 * cycle_length(rotation)).longest_wait()
+}
+
+// The same circle with the nearest step that makes one loop. Of two as near, it takes the shorter.
+pub fn untangled(rotation: Rotation) -> Rotation {
+  claim result.circle == rotation.circle
+  claim is_complete(result) == (rotation.circle.couples() > 0)
+  claim if is_complete(rotation) { result == rotation }
+
+  if loop_count(rotation) == 1 { return rotation }
+  var best = Rotation { ..rotation, step: 1 }
+  for step in 2..rotation.circle.size() {
+    invariant best.circle == rotation.circle and loop_count(best) == 1
+
+    other = Rotation { ..rotation, step }
+    is_nearer = (step - rotation.step).abs() < (best.step - rotation.step).abs()
+    if is_nearer and loop_count(other) == 1 { best = other }
+  }
+
+  best
+}
+
+// How many movers should take the other role so that the fewest people wait. Each who does frees a
+// waiting spot and fills another.
+pub fn swaps_to_balance(circle: Circle) -> Headcount {
+  claim (result == 0) == every other: Circle {
+    if total(other) == total(circle) { other.waiting_count() >= circle.waiting_count() }
+  }
+
+  claim every other: Circle {
+    if total(other) == total(circle) {
+      other.waiting_count() >= circle.waiting_count() - 2 * result
+    }
+  }
+
+  count = circle.waiting_count() / 2
+  prove total(swapped(circle, count)) == total(circle)
+  count
+}
+
+pub spec fn total(circle: Circle) -> Int { circle.leaders + circle.followers }
+
+// The circle once some of its movers have taken the other role.
+pub fn swapped(circle: Circle, count: Headcount) -> Circle {
+  require 2 * count <= circle.waiting_count()
+  claim total(result) == total(circle)
+  claim result.waiting_count() == circle.waiting_count() - 2 * count
+  claim result.headcount(circle.movers()) == circle.size() - count
+
+  new_leaders = if circle.movers() == :follower { count } else { -count }
+  Circle { leaders: circle.leaders + new_leaders, followers: circle.followers - new_leaders }
+}
+
+// A smaller circle can turn a good step into a trap, so a swap comes with a step that suits it.
+pub data Swap { count: Headcount, rotation: Rotation }
+
+// The swaps worth asking for: one volunteer, two, and as many as it takes to balance the class.
+pub fn helpful_swaps(rotation: Rotation) -> List<Swap> {
+  claim result.is_empty() == (rotation.circle.waiting_count() < 2)
+  claim every swap in result {
+    is_complete(swap.rotation)
+      and total(swap.rotation.circle) == total(rotation.circle)
+      and swap.rotation.circle.waiting_count() < rotation.circle.waiting_count()
+  }
+
+  most = swaps_to_balance(rotation.circle)
+  var swaps = List<Swap>()
+  for count in 1..=most {
+    if count > 2 and count < most { continue }
+    circle = swapped(rotation.circle, count)
+    swaps.push(Swap { count, rotation: untangled(Rotation { ..rotation, circle }) })
+  }
+
+  swaps
+}

@@ -1,0 +1,39 @@
+import ./walkthrough { walk_through }
+
+fn class(leaders: Headcount, followers: Headcount, step: Step) -> Rotation {
+  Rotation { circle: Circle { leaders, followers }, step }
+}
+
+test "the count of couples matches the walk round the circle" (rotation: Rotation, rounds: u8) {
+  var couples = Set<(Dancer, Dancer)>()
+  for stands in walk_through(rotation, rounds % 70) {
+    for stand in stands {
+      if stand.host is some(host) { couples.add((stand.mover, host)) }
+    }
+  }
+
+  expect pairs_met(rotation, rounds % 70) == couples.size
+}
+
+expect longest_wait(class(8, 11, 2)) == 1
+expect longest_wait(class(8, 11, 4)) == 3
+expect longest_wait(class(8, 8, 3)) == 0
+expect longest_wait(class(1, 5, 1)) == 4
+
+expect untangled(class(8, 12, 3)).step == 1
+expect untangled(class(8, 12, 4)).step == 5
+expect untangled(class(8, 12, 24)).step == 11
+expect untangled(class(2, 2, 2)).step == 1
+
+test "in the salsa class one follower should lead, and then two places is a trap" {
+  expect helpful_swaps(class(8, 11, 2)) == [Swap { count: 1, rotation: class(9, 10, 1) }]
+}
+
+test "a lopsided class is offered one swap, two, and enough to balance it" {
+  swaps = helpful_swaps(class(14, 4, 1))
+  expect swaps.map(swap => swap.count) == [1, 2, 5]
+  expect swaps.map(swap => swap.rotation) == [class(13, 5, 1), class(12, 6, 1), class(9, 9, 1)]
+}
+
+expect helpful_swaps(class(8, each(7, 8, 9), 1)) == []
+expect helpful_swaps(class(0, 2, 1)) == [Swap { count: 1, rotation: class(1, 1, 1) }]
