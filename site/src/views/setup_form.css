@@ -1,0 +1,1 @@
+.setup { display: grid; grid-template-columns: repeat(auto-fit, minmax(9rem, 1fr)); gap: 0.8rem 1rem }
