@@ -8,6 +8,9 @@
   --leader: #45c4c0;
   --follower: #ffb347;
   --on-dancer: #26101f;
+  --stage: #2d1227;
+  --stage-light: radial-gradient(circle at 50% 45%, #521c3d, var(--stage) 72%);
+  --on-stage: #e9c9d3;
   --paper: light-dark(#fbf5ec, #171113);
 }
 
@@ -22,7 +25,9 @@ body { background: var(--paper) }
   padding: 1.25rem clamp(0.9rem, 3vw, 2rem) 3rem;
 }
 
-.masthead { display: flex; flex-wrap: wrap; align-items: baseline; gap: 0.1rem 1.25rem }
-.masthead h1 { font-size: clamp(1.9rem, 4vw, 2.5rem); letter-spacing: -0.02em }
+h2 { font-family: var(--font-heading) }
+
+.masthead { display: flex; margin: 0; flex-wrap: wrap; align-items: baseline; gap: 0.1rem 1.25rem }
+.masthead h1 { margin: 0; font-size: clamp(1.9rem, 4vw, 2.5rem); letter-spacing: -0.02em }
 .masthead em { color: var(--primary-text) }
 .masthead p { color: var(--muted-foreground) }

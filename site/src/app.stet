@@ -4,6 +4,7 @@ import ./rules/dancers { Headcount }
 import ./rules/plan { Setup }
 import ./rules/rotation { Step }
 import ./rules/timing { PartnerSeconds, PracticeMinutes }
+import ./views/results { Results }
 import ./views/setup_form { SetupForm }
 
 const config = site.Config { base: "./" }
@@ -40,11 +41,13 @@ view Planner(
   }
 
   <SetupForm setup={@setup} on.set={set_up(value)}/>
-  if @setup.plan() is none {
+  if @setup.plan() is some(plan) {
+    <Results plan={plan}/>
+  } else {
     <p class="empty">"The floor is empty. Add some leaders and followers to begin."</p>
   }
 }
 
-view Lost(error: CallError) at else in Layout {
+view Lost(_: CallError) at else in Layout {
   <p class="empty">"This link doesn't describe a class. " <a href="/">"Start afresh"</a></p>
 }

@@ -9,7 +9,7 @@ part proofs/cards
 pub data Card { dancer: Dancer, partners: List<Dancer?> }
 
 pub fn card_of(rotation: Rotation, dancer: Dancer, rounds: Size) -> Card {
-  proved require rotation.circle.has(dancer)
+  require rotation.circle.has(dancer)
   claim result.dancer == dancer and result.partners.size == rounds
   claim every round in 0..rounds { result.partners[round] == rotation.partner_of(dancer, round) }
 

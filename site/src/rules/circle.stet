@@ -32,7 +32,7 @@ pub fn Circle.waiting_count(self) -> Headcount { @size() - @couples() }
 
 // The hosts are spaced as evenly as whole spots allow, which spreads the waiting spots too.
 pub fn Circle.home_of(self, host: Int) -> Spot {
-  proved require 0 <= host < @couples()
+  require 0 <= host < @couples()
   claim result < @size()
 
   host * @size() / @couples()
@@ -45,7 +45,7 @@ pub fn Circle.hosts_before(self, spot: Headcount) -> Int {
 
 // The index of the host who stands at a spot, or none for a waiting spot.
 pub fn Circle.host_at(self, spot: Spot) -> Int? {
-  proved require spot < @size()
+  require spot < @size()
   claim if result is some(host) { 0 <= host < @couples() and @home_of(host) == spot }
   claim every host in 0..@couples() {
     if @home_of(host) == spot { result == host }

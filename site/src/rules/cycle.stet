@@ -22,7 +22,7 @@ pub fn cycle_length(rotation: Rotation) -> Headcount {
 
 // A host belongs to the loop whose movers visit their spot.
 pub fn loop_of(rotation: Rotation, dancer: Dancer) -> Int {
-  proved require rotation.circle.has(dancer)
+  require rotation.circle.has(dancer)
 
   rotation.spot_of(dancer, 0) % loop_count(rotation)
 }

@@ -7,12 +7,19 @@ pub type Step = Int where 1 <= it <= max_headcount
 
 pub data Rotation { circle: Circle, step: Step }
 
+// How far a mover is from the top of the circle, counting every lap that they've made.
+pub fn Rotation.places_round(self, mover: Dancer, round: Size) -> Int {
+  require @circle.has(mover)
+
+  mover.index + round * @step
+}
+
 pub fn Rotation.spot_of(self, dancer: Dancer, round: Size) -> Spot {
-  proved require @circle.has(dancer)
+  require @circle.has(dancer)
   claim result < @circle.size()
 
   if dancer.role == @circle.movers() {
-    (dancer.index + round * @step) % @circle.size()
+    @places_round(dancer, round) % @circle.size()
   } else {
     @circle.home_of(dancer.index)
   }
@@ -20,7 +27,7 @@ pub fn Rotation.spot_of(self, dancer: Dancer, round: Size) -> Spot {
 
 // Every spot always has a mover, who's found by walking back to where they began.
 pub fn Rotation.mover_at(self, spot: Spot, round: Size) -> Dancer {
-  proved require spot < @circle.size()
+  require spot < @circle.size()
   claim result.role == @circle.movers() and @circle.has(result)
   claim @spot_of(result, round) == spot
 
@@ -29,11 +36,17 @@ pub fn Rotation.mover_at(self, spot: Spot, round: Size) -> Dancer {
 
 // It's none for a dancer who waits in this round.
 pub fn Rotation.partner_of(self, dancer: Dancer, round: Size) -> Dancer? {
-  proved require @circle.has(dancer)
+  require @circle.has(dancer)
+  claim never panics
 
   spot = @spot_of(dancer, round)
   if dancer.role != @circle.movers() { return @mover_at(spot, round) }
   Dancer { role: @circle.hosts(), index: try @circle.host_at(spot) }
+}
+
+// Who sits out, in the order of their numbers.
+pub fn Rotation.waiting_in(self, round: Size) -> List<Dancer> {
+  @circle.dancers(@circle.movers()).filter(mover => @partner_of(mover, round) is none)
 }
 
 // In every round, each dancer has exactly one partner or one waiting spot. A partner is of the

@@ -29,7 +29,7 @@ pub fn Timing.spare_seconds(self) -> Size { @practice_seconds() % @round_seconds
 
 // The same practice with a time per partner that fits this many rounds, if there's one.
 pub fn Timing.quickened_to_fit(self, rounds: Size) -> Timing? {
-  proved require rounds >= 1
+  require rounds >= 1
   claim if result is some(timing) {
     timing.rounds() >= rounds and timing.practice_minutes == @practice_minutes
   }

@@ -1,0 +1,28 @@
+.floor { display: block; width: 100%; user-select: none; --path-lightness: 72% }
+
+.boards { fill: rgb(255 220 190 / 0.05) }
+
+.spot { --loop: oklch(76% 0.15 calc(var(--hue) * 1deg)); color: var(--on-stage) }
+.spot > rect { fill: color-mix(in srgb, var(--loop) 20%, transparent) }
+.spot > circle { fill: var(--loop) }
+.spot.waiting > rect { fill: none; stroke: var(--loop); stroke-width: 1.5; stroke-dasharray: 5 5 }
+
+.token { fill: var(--role) }
+.token.leader { --role: var(--leader) }
+.token.follower { --role: var(--follower) }
+.token :is(rect, circle) { stroke: var(--role); stroke-width: 2 }
+.token.waiting { fill: var(--stage) }
+
+text {
+  fill: var(--on-dancer);
+  font-size: 15px;
+  font-weight: 700;
+  text-anchor: middle;
+  dominant-baseline: central;
+}
+
+.waiting text { fill: var(--role) }
+
+@media (prefers-reduced-motion: no-preference) {
+  .glides :is(.token, text) { transition: transform 0.9s ease-in-out, fill 0.3s 0.5s }
+}

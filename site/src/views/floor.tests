@@ -1,0 +1,46 @@
+import test_tabs { BrowserTab, css, open_tab }
+
+with test_tabs
+
+// The hour that a dancer is drawn at, on a floor with twelve spots.
+fn hour_of(tab: BrowserTab, tag: Str) -> Int {
+  floor = tab.bounding_box(css(".stage .floor"))
+  token = tab.bounding_box(css(".stage [data-dancer={tag}]"))
+  right = token.x + token.width / 2.0 - floor.x - floor.width / 2.0
+  up = floor.y + floor.height / 2.0 - token.y - token.height / 2.0
+  hours = (right.atan2(up) * 6.0 / pi).round().to_int() else panic("an angle is finite")
+  hours.floor_mod(12)
+}
+
+fn corners(tab: BrowserTab, selector: Str) -> List<(Int, Int)> {
+  points = tab.attribute(css(selector), "points") else ""
+  numbers =
+    points.replace(",", " ").words().list().filter_map(it => (try it.to_float()).round().to_int())
+  List.filled_by(numbers.size / 2, at => (numbers[2 * at], numbers[2 * at + 1]))
+}
+
+test "the movers are drawn going clockwise, past hosts who stay" {
+  tab = open_tab("/?leaders=9&followers=12&step=5")
+  tab.set_reduced_motion(true)
+  expect ["L1", "L4", "L9", "F1", "F12"].map(tag => hour_of(tab, tag)) == [0, 4, 10, 0, 11]
+  tab.type("Round", "4")
+  expect ["L1", "L4", "L9", "F1", "F12"].map(tag => hour_of(tab, tag)) == [0, 4, 10, 3, 2]
+}
+
+test "the waiting spots are drawn evenly round the circle, with who's in them" {
+  tab = open_tab("/?leaders=12&followers=9&step=1")
+  expect tab.count(css(".stage .spot")) == 12 and tab.count(css(".stage .spot.waiting")) == 3
+  for angle in [90, 210, 330] {
+    expect tab.count(css(".stage .spot.waiting[transform='rotate({angle})']")) == 1
+  }
+
+  tab.click("Next round")
+  expect tab.texts(css(".stage .token.waiting")) == ["L3", "L7", "L11"]
+}
+
+test "each loop is drawn through its own spots" {
+  tab = open_tab("/?leaders=4&followers=4&step=2")
+  expect tab.count(css(".stage .paths polyline")) == 2
+  expect corners(tab, ".stage .paths polyline:first-child") == [(0, -185), (0, 185), (0, -185)]
+  expect corners(tab, ".stage .paths polyline:last-child") == [(185, 0), (-185, 0), (185, 0)]
+}

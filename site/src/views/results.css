@@ -1,0 +1,5 @@
+.overview { display: grid; grid-template-columns: minmax(0, 1fr); gap: 1.25rem; align-items: start }
+
+@media (width >= 56rem) {
+  .overview { grid-template-columns: minmax(0, 11fr) minmax(0, 9fr) }
+}

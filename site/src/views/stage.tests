@@ -1,0 +1,44 @@
+import test_tabs { BrowserTab, css, open_tab, wait }
+
+with test_tabs
+
+fn showing(tab: BrowserTab) -> List<Text> { tab.texts(css(".stage :is(h2, .when, .caption)")) }
+
+test "stepping through the rounds says when each is and who sits out" {
+  tab = open_tab("/")
+  expect showing(tab) == ["Round 1", "0:00 to 3:00", "F4, F8 and F11 sit out."]
+  expect tab.is_disabled("Previous round")
+  tab.click("Next round")
+  expect showing(tab) == ["Round 2", "3:00 to 6:00", "F2, F6 and F9 sit out."]
+  tab.type("Round", "11")
+  expect showing(tab) == ["Round 11", "after practice ends", "F2, F6 and F10 sit out."]
+  expect tab.is_disabled("Next round")
+}
+
+test "playing runs to the last round and stops, and then starts from the first" {
+  tab = open_tab("/")
+  tab.click("Play")
+  wait(1m)
+  expect showing(tab)[0] == "Round 11"
+  tab.click("Play")
+  expect showing(tab)[0] == "Round 1"
+  wait(2s)
+  expect showing(tab)[0] == "Round 2"
+}
+
+test "stepping by hand pauses the playing" {
+  tab = open_tab("/")
+  tab.click("Play")
+  tab.click("Next round")
+  wait(10s)
+  expect showing(tab)[0] == "Round 3" and tab.is_visible("Play")
+}
+
+test "a new circle goes back to round one, and a shorter practice keeps the round in range" {
+  tab = open_tab("/?minutes=60")
+  tab.type("Round", "20")
+  tab.type("Practice time", "36")
+  expect showing(tab)[0] == "Round 12"
+  tab.type("Leaders", "11")
+  expect showing(tab) == ["Round 1", "0:00 to 3:00", "Everyone dances."]
+}
