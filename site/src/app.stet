@@ -42,7 +42,7 @@ view Planner(
 
   <SetupForm setup={@setup} on.set={set_up(value)}/>
   if @setup.plan() is some(plan) {
-    <Results plan={plan}/>
+    <Results plan={plan} on.adopt={set_up(value.setup())}/>
   } else {
     <p class="empty">"The floor is empty. Add some leaders and followers to begin."</p>
   }

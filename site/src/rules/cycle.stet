@@ -90,3 +90,16 @@ pub spec fn only_round_at(rotation: Rotation, mover: Dancer, spot: Int) -> Int {
 
   found
 }
+
+// Movers and hosts who only ever dance among themselves. A loop may be all waiting spots.
+pub data Loop { key index: Int, movers: List<Dancer>, hosts: List<Dancer> }
+
+pub fn loops(rotation: Rotation) -> List<Loop> {
+  circle = rotation.circle
+  (movers, hosts) = (circle.dancers(circle.movers()), circle.dancers(circle.hosts()))
+  List.filled_by(loop_count(rotation), index => Loop {
+    index,
+    movers: movers.filter(mover => loop_of(rotation, mover) == index),
+    hosts: hosts.filter(host => loop_of(rotation, host) == index),
+  })
+}

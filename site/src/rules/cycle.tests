@@ -27,3 +27,14 @@ test "a step is complete just when walking round meets everyone" (rotation: Rota
 
   expect is_complete(rotation) == (meets_all and circle.couples() > 0)
 }
+
+test "each mover of a loop meets just the hosts of that loop" (rotation: Rotation) {
+  history = walk_through(rotation, rotation.circle.size())
+  expect loops(rotation).sum(it => it.movers.size) == rotation.circle.size()
+  for group in loops(rotation) {
+    for mover in group.movers {
+      met = Set.of(partners_in(history, mover).filter_map(partner => partner))
+      expect met == Set.of(group.hosts)
+    }
+  }
+}

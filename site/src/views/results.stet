@@ -1,9 +1,13 @@
-// Everything that's worked out from a plan.
+// Everything that's worked out from a plan. Any part may propose a better one.
 import /site/src/rules/plan { Plan }
 import ./stage { Stage }
+import ./step_finding { StepFinding }
 
-pub view Results(plan: Plan) {
+pub view Results(plan: Plan, on.adopt: Plan) {
   <div class="overview">
     <Stage plan={plan}/>
+    <div class="findings">
+      <StepFinding rotation={plan.rotation} on.choose={on.adopt(Plan { ..plan, rotation: value })}/>
+    </div>
   </div>
 }

@@ -8,6 +8,14 @@ pub fn places(count: Int) -> Text { count.with_noun("place", "places") }
 
 pub fn rounds(count: Int) -> Text { count.with_noun("round", "rounds") }
 
+pub fn times(count: Int) -> Text {
+  match count {
+    1 => "once"
+    2 => "twice"
+    else => "{count} times"
+  }
+}
+
 // Such as "F1, F4 and F9". A long list is cut short, and says how many it left out.
 pub fn roll_call(dancers: [Dancer], at_most: Size = 8) -> Text {
   var names = dancers.map(dancer => dancer.tag())
