@@ -47,3 +47,10 @@ pub proof fn waits_are_equal(rotation: Rotation, a: Dancer, b: Dancer) {
   waits_in_a_cycle(rotation, a)
   waits_in_a_cycle(rotation, b)
 }
+
+// The fewest and the most times that any mover waits in the first rounds.
+pub fn wait_range(rotation: Rotation, rounds: Size) -> (Size, Size) {
+  movers = rotation.circle.dancers(rotation.circle.movers())
+  waits = movers.map(mover => card_of(rotation, mover, rounds).waits()).sorted()
+  (waits[0], waits[waits.size - 1])
+}

@@ -31,3 +31,7 @@ test "a card matches the walk round the circle" (rotation: Rotation, rounds: u8)
     expect card_of(rotation, dancer, rounds % 70).partners == partners_in(history, dancer)
   }
 }
+
+expect wait_range(Rotation { circle: salsa, step: 2 }, 10) == (2, 3)
+expect wait_range(Rotation { circle: salsa, step: 2 }, 22) == (6, 6)
+expect wait_range(Rotation { circle: salsa, step: 11 }, 10) == (0, 10)

@@ -2,12 +2,14 @@
 import /site/src/rules/plan { Plan }
 import ./stage { Stage }
 import ./step_finding { StepFinding }
+import ./time_finding { TimeFinding }
 
 pub view Results(plan: Plan, on.adopt: Plan) {
   <div class="overview">
     <Stage plan={plan}/>
     <div class="findings">
       <StepFinding rotation={plan.rotation} on.choose={on.adopt(Plan { ..plan, rotation: value })}/>
+      <TimeFinding plan={plan} on.choose={on.adopt(Plan { ..plan, timing: value })}/>
     </div>
   </div>
 }

@@ -4,6 +4,8 @@ import /site/src/rules/rotation { Rotation }
 
 pub fn people(count: Int, role: Role) -> Text { count.with_noun(role.name, role.plural) }
 
+pub fn minutes(count: Int) -> Text { count.with_noun("minute", "minutes") }
+
 pub fn places(count: Int) -> Text { count.with_noun("place", "places") }
 
 pub fn rounds(count: Int) -> Text { count.with_noun("round", "rounds") }
