@@ -25,9 +25,12 @@ body { background: var(--paper) }
   padding: 1.25rem clamp(0.9rem, 3vw, 2rem) 3rem;
 }
 
+/* Everything here is spaced by its grid. */
+:where(h1, h2, h3, p) { margin: 0 }
+
 h2 { font-family: var(--font-heading) }
 
 .masthead { display: flex; margin: 0; flex-wrap: wrap; align-items: baseline; gap: 0.1rem 1.25rem }
-.masthead h1 { margin: 0; font-size: clamp(1.9rem, 4vw, 2.5rem); letter-spacing: -0.02em }
+.masthead h1 { font-size: clamp(1.9rem, 4vw, 2.5rem); letter-spacing: -0.02em }
 .masthead em { color: var(--primary-text) }
 .masthead p { color: var(--muted-foreground) }

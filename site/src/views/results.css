@@ -1,4 +1,4 @@
-.overview { display: grid; grid-template-columns: minmax(0, 1fr); gap: 1.25rem; align-items: start }
+.overview { display: grid; grid-template-columns: minmax(0, 1fr); gap: 1.25rem }
 .findings { display: grid; gap: 0.75rem }
 
 @media (width >= 56rem) {

@@ -2,6 +2,7 @@
 import /site/src/rules/plan { Plan }
 import ./stage { Stage }
 import ./step_finding { StepFinding }
+import ./swap_finding { SwapFinding }
 import ./time_finding { TimeFinding }
 
 pub view Results(plan: Plan, on.adopt: Plan) {
@@ -10,6 +11,7 @@ pub view Results(plan: Plan, on.adopt: Plan) {
     <div class="findings">
       <StepFinding rotation={plan.rotation} on.choose={on.adopt(Plan { ..plan, rotation: value })}/>
       <TimeFinding plan={plan} on.choose={on.adopt(Plan { ..plan, timing: value })}/>
+      <SwapFinding rotation={plan.rotation} on.choose={on.adopt(Plan { ..plan, rotation: value })}/>
     </div>
   </div>
 }

@@ -1,5 +1,6 @@
 .stage {
   display: grid;
+  grid-template-rows: auto 1fr;
   gap: 0.5rem;
   padding: 1rem clamp(0.7rem, 2vw, 1.25rem);
   border-radius: 1.25rem;
@@ -16,7 +17,11 @@ h2 { font-size: 1.5rem; line-height: 1.1 }
 .instruction :global(svg) { flex: none; margin-top: 0.1rem }
 
 /* The circle's empty corners slide under the heading, and its height leaves room for the controls. */
-.stage > :global(.floor) { max-width: clamp(24rem, 100vh - 22rem, 36rem); margin: -2.2rem auto 0 }
+.stage > :global(.floor) {
+  align-self: center;
+  max-width: clamp(24rem, 100vh - 22rem, 36rem);
+  margin: -2.2rem auto 0;
+}
 
 .caption { text-align: center }
 

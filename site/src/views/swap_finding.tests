@@ -1,0 +1,37 @@
+import test_tabs { BrowserTab, css, open_tab }
+
+with test_tabs
+
+fn finding(tab: BrowserTab) -> List<Text> { tab.texts(css("#swap-finding :is(h2, p)")) }
+
+fn entries(tab: BrowserTab) -> List<Text> {
+  [tab.value("Leaders"), tab.value("Followers"), tab.value("Places to move")]
+}
+
+test "one follower leading helps the salsa class, which then needs a new step" {
+  tab = open_tab("/")
+  expect finding(tab) == [
+    "Swapping roles would help",
+    "If 1 follower leads, the waiting spots drop from 3 to 1."
+      + " Switch to moving 1 place, and everyone meets in 10 rounds.",
+  ]
+  tab.click("Try it: 1 follower leads")
+  expect entries(tab) == ["9", "10", "1"]
+  expect finding(tab) == [
+    "Swapping roles wouldn't help",
+    "With an odd number of dancers one always waits, whichever roles they take.",
+  ]
+}
+
+test "spare leaders are asked to follow, up to as many as balance the class" {
+  tab = open_tab("/?leaders=14&followers=4&step=1")
+  expect finding(tab)[1..] == [
+    "If 1 leader follows, the waiting spots drop from 10 to 8. Everyone meets in 13 rounds.",
+    "If 2 leaders follow, the waiting spots drop from 10 to 6. Everyone meets in 12 rounds.",
+    "If 5 leaders follow, the waiting spots drop from 10 to 0. Everyone meets in 9 rounds.",
+  ]
+  tab.click("Try it: 5 leaders follow")
+  expect entries(tab) == ["9", "9", "1"]
+  expect finding(tab)[1]
+    == "The roles are even, so nobody waits. A swap would leave two people without a partner."
+}
