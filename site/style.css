@@ -11,6 +11,9 @@
   --stage: #2d1227;
   --stage-light: radial-gradient(circle at 50% 45%, #521c3d, var(--stage) 72%);
   --on-stage: #e9c9d3;
+  --good: light-dark(#16704a, #6fd6a3);
+  --caution: light-dark(#8f5400, #ffc46b);
+  --trouble: light-dark(#b8262f, #ff9195);
   --paper: light-dark(#fbf5ec, #171113);
 }
 
@@ -34,3 +37,7 @@ h2 { font-family: var(--font-heading) }
 .masthead h1 { font-size: clamp(1.9rem, 4vw, 2.5rem); letter-spacing: -0.02em }
 .masthead em { color: var(--primary-text) }
 .masthead p { color: var(--muted-foreground) }
+
+.chapter { display: grid; grid-template-columns: minmax(0, 1fr); gap: 0.9rem; margin-top: 1.25rem }
+.chapter h2 { font-size: 1.6rem }
+.chapter hgroup { display: grid; gap: 0.15rem; margin: 0 }

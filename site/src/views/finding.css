@@ -10,9 +10,9 @@
   background: var(--card);
 }
 
-.good { --tone: light-dark(#16704a, #6fd6a3) }
-.caution { --tone: light-dark(#8f5400, #ffc46b) }
-.trouble { --tone: light-dark(#b8262f, #ff9195); border-color: var(--tone) }
+.good { --tone: var(--good) }
+.caution { --tone: var(--caution) }
+.trouble { --tone: var(--trouble); border-color: var(--tone) }
 
 .mark {
   display: grid;

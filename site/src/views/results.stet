@@ -1,17 +1,26 @@
 // Everything that's worked out from a plan. Any part may propose a better one.
 import /site/src/rules/plan { Plan }
+import /site/src/rules/rotation { Rotation }
 import ./stage { Stage }
 import ./step_finding { StepFinding }
+import ./step_gallery { StepGallery }
 import ./swap_finding { SwapFinding }
 import ./time_finding { TimeFinding }
 
 pub view Results(plan: Plan, on.adopt: Plan) {
+  live circle = plan.rotation.circle
+
+  fn rotate_by(rotation: Rotation) { on.adopt(Plan { ..plan, rotation }) }
+
   <div class="overview">
     <Stage plan={plan}/>
     <div class="findings">
-      <StepFinding rotation={plan.rotation} on.choose={on.adopt(Plan { ..plan, rotation: value })}/>
+      <StepFinding rotation={plan.rotation} on.choose={rotate_by(value)}/>
       <TimeFinding plan={plan} on.choose={on.adopt(Plan { ..plan, timing: value })}/>
-      <SwapFinding rotation={plan.rotation} on.choose={on.adopt(Plan { ..plan, rotation: value })}/>
+      <SwapFinding rotation={plan.rotation} on.choose={rotate_by(value)}/>
     </div>
   </div>
+  if @circle.couples() > 0 and @circle.size() > 1 {
+    <StepGallery rotation={plan.rotation} on.choose={rotate_by(value)}/>
+  }
 }
