@@ -54,3 +54,22 @@ pub fn wait_range(rotation: Rotation, rounds: Size) -> (Size, Size) {
   waits = movers.map(mover => card_of(rotation, mover, rounds).waits()).sorted()
   (waits[0], waits[waits.size - 1])
 }
+
+// When a couple first dance, if they ever do, and how often they dance during the practice.
+pub data Meeting { first_round: Int?, times: Int }
+
+// A dancer's meeting with each dancer of the other role, in the order of their numbers.
+pub fn meetings_of(rotation: Rotation, dancer: Dancer, rounds: Size) -> List<Meeting> {
+  require rotation.circle.has(dancer)
+
+  others = rotation.circle.headcount(dancer.role.other())
+  var meetings = List.filled(others, Meeting { first_round: none, times: 0 })
+  for round in 0..max(rounds, cycle_length(rotation)) {
+    partner = rotation.partner_of(dancer, round) else continue
+    edit meeting = meetings[partner.index]
+    if meeting.first_round is none { meeting.first_round = round }
+    if round < rounds { meeting.times += 1 }
+  }
+
+  meetings
+}

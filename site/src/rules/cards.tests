@@ -35,3 +35,15 @@ test "a card matches the walk round the circle" (rotation: Rotation, rounds: u8)
 expect wait_range(Rotation { circle: salsa, step: 2 }, 10) == (2, 3)
 expect wait_range(Rotation { circle: salsa, step: 2 }, 22) == (6, 6)
 expect wait_range(Rotation { circle: salsa, step: 11 }, 10) == (0, 10)
+
+test "meetings match the walk round the circle" (rotation: Rotation, rounds: u8) {
+  history = walk_through(rotation, max(rounds, rotation.circle.size()))
+  for dancer in rotation.circle.dancers(:leader) {
+    partners = partners_in(history, dancer)
+    expect meetings_of(rotation, dancer, rounds)
+      == rotation.circle.dancers(:follower).map(other => Meeting {
+        first_round: partners.find(other),
+        times: partners[..rounds].count(partner => partner == other),
+      })
+  }
+}

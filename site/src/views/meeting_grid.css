@@ -1,0 +1,43 @@
+.sheet {
+  max-height: 80vh;
+  overflow: auto;
+  border: 1px solid var(--border);
+  border-radius: 1rem;
+  background: var(--card);
+}
+
+table { display: table; width: 100%; margin: 0; border-collapse: separate; border-spacing: 0 }
+
+th, td {
+  min-width: 2.3rem;
+  height: 2.3rem;
+  padding: 0 0.15rem;
+  border: 2px solid var(--card);
+  font-size: 0.85rem;
+  font-variant-numeric: tabular-nums;
+  text-align: center;
+  vertical-align: middle;
+  white-space: nowrap;
+}
+
+/* Both sets of tags stay in sight while a large class scrolls. */
+th, thead td { position: sticky; background: var(--card) }
+thead :is(th, td) { top: 0; z-index: 1; height: 3rem }
+tbody th, thead td { left: 0; width: 3rem; padding-inline: 0.4rem }
+thead td { z-index: 2 }
+
+.met, .late, .never { border-radius: 0.5rem; print-color-adjust: exact }
+.met { background: color-mix(in srgb, var(--primary) var(--strength, 35%), var(--card)); font-weight: 600 }
+.late { outline: 1px dashed var(--input); outline-offset: -3px; color: var(--muted-foreground) }
+.never { background: var(--muted); color: var(--muted-foreground) }
+
+sup { margin-inline-start: 0.1em; font-size: 0.7em; font-weight: 400 }
+
+.key { display: flex; flex-wrap: wrap; gap: 0.4rem 1.4rem; margin: 0; padding: 0; font-size: 0.85rem }
+.key li { display: flex; align-items: center; gap: 0.45rem; margin: 0 }
+.key span { width: 2.3rem; line-height: 1.8rem; text-align: center }
+
+@media print {
+  .sheet { max-height: none; overflow: visible; break-inside: avoid }
+  th, td { min-width: 0 }
+}
