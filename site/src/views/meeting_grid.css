@@ -31,7 +31,7 @@ thead td { z-index: 2 }
 .late { outline: 1px dashed var(--input); outline-offset: -3px; color: var(--muted-foreground) }
 .never { background: var(--muted); color: var(--muted-foreground) }
 
-sup { margin-inline-start: 0.1em; font-size: 0.7em; font-weight: 400 }
+sup { margin-inline-start: 0.1em; font-size: 0.7em; font-weight: 400; line-height: 0 }
 
 .key { display: flex; flex-wrap: wrap; gap: 0.4rem 1.4rem; margin: 0; padding: 0; font-size: 0.85rem }
 .key li { display: flex; align-items: center; gap: 0.45rem; margin: 0 }

@@ -1,6 +1,7 @@
 // Everything that's worked out from a plan. Any part may propose a better one.
 import /site/src/rules/plan { Plan }
 import /site/src/rules/rotation { Rotation }
+import ./dance_cards { DanceCards }
 import ./meeting_grid { MeetingGrid }
 import ./stage { Stage }
 import ./step_finding { StepFinding }
@@ -25,4 +26,5 @@ pub view Results(plan: Plan, on.adopt: Plan) {
     <StepGallery rotation={plan.rotation} on.choose={rotate_by(value)}/>
   }
   if @circle.couples() > 0 { <MeetingGrid plan={plan}/> }
+  <DanceCards plan={plan}/>
 }
