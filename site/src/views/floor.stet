@@ -1,11 +1,12 @@
 // The circle, seen from above. The hosts stand on the inside, and the movers go round the outside.
 import icons { Icon }
 import math { pi }
+import /site/src/rules/cards { Card, card_of }
 import /site/src/rules/circle { Circle, Spot }
 import /site/src/rules/cycle { loop_count }
 import /site/src/rules/dancers { Dancer }
 import /site/src/rules/rotation { Rotation }
-import ./paths { Paths, degrees, loop_hue }
+import ./paths { Paths, degrees, loop_hue, route }
 
 // Distances in the drawing, whose center is at 0, 0 and whose edge is 320 away.
 data Rings { dancer: F64, movers: F64, hosts: F64, paths: F64 }
@@ -18,20 +19,41 @@ fn rings_for(circle: Circle) -> Rings {
   Rings { dancer, movers: edge - dancer, hosts, paths: hosts - 1.25 * dancer - 6.0 }
 }
 
+// A spotlight on one dancer also lights everyone they've danced with so far.
+type Light = even | spotlit | met | dimmed
+
+fn light_on(dancer: Dancer, spotlit_card: Card?) -> Light {
+  card = spotlit_card else return :even
+  if card.dancer == dancer { return :spotlit }
+  if card.partners.has(dancer) { :met } else { :dimmed }
+}
+
 // A floor that glides swings its movers round to their new spots, in place of jumping there.
-pub view Floor(rotation: Rotation, round: Size, glides: Bool) {
+pub view Floor(
+  rotation: Rotation,
+  round: Size,
+  glides: Bool,
+  spotlit: Dancer? = none,
+  on.pick: Dancer,
+) {
   live circle = rotation.circle
   live rings = rings_for(@circle)
+
+  live card = spotlit.map(dancer => card_of(rotation, dancer, round + 1))
 
   <svg
     class="floor"
     class.glides={glides}
+    class.has-spotlight={spotlit is not none}
     viewBox="-320 -320 640 640"
     role="img"
     aria-label="The circle in round {round + 1}"
   >
     <circle class="boards" r={@rings.paths}/>
     <Paths rotation={rotation} radius={@rings.paths}/>
+    if spotlit is some(dancer) and dancer.role == @circle.movers() {
+      <polyline class="trail" points={route(rotation, dancer.index, round, @rings.paths)}/>
+    }
     for spot in 0..@circle.size() {
       <Marking rotation={rotation} spot={spot} rings={@rings}/>
     }
@@ -41,6 +63,8 @@ pub view Floor(rotation: Rotation, round: Size, glides: Bool) {
         angle={degrees(rotation.spot_of(host, round), @circle.size())}
         distance={@rings.hosts}
         radius={@rings.dancer}
+        light={light_on(host, @card)}
+        on.click={on.pick(host)}
       />
     }
     // A mover's angle goes on growing from lap to lap, so that a glide is always clockwise.
@@ -50,7 +74,9 @@ pub view Floor(rotation: Rotation, round: Size, glides: Bool) {
         angle={degrees(rotation.places_round(mover, round), @circle.size())}
         distance={@rings.movers}
         radius={@rings.dancer}
+        light={light_on(mover, @card)}
         class.waiting={rotation.partner_of(mover, round) is none}
+        on.click={on.pick(mover)}
       />
     }
   </svg>
@@ -85,9 +111,9 @@ view Marking(rotation: Rotation, spot: Spot, rings: Rings) {
 }
 
 // Leaders are square and followers are round, so that color isn't all that tells them apart.
-view Token(dancer: Dancer, angle: F64, distance: F64, radius: F64, ...g) {
+view Token(dancer: Dancer, angle: F64, distance: F64, radius: F64, light: Light, ...g) {
   <g
-    class="token {dancer.role.name}"
+    class="token {dancer.role.name} {light.name}"
     data-dancer={dancer.tag()}
     style.transform="rotate({angle}deg) translateY({-distance}px) scale({radius / 20.0})"
     ...

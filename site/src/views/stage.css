@@ -19,11 +19,23 @@ h2 { font-size: 1.5rem; line-height: 1.1 }
 /* The circle's empty corners slide under the heading, and its height leaves room for the controls. */
 .stage > :global(.floor) {
   align-self: center;
-  max-width: clamp(24rem, 100vh - 22rem, 36rem);
+  max-width: clamp(24rem, 100vh - 23rem, 36rem);
   margin: -2.2rem auto 0;
 }
 
-.caption { text-align: center }
+.stage :global(.token) { cursor: pointer }
+
+/* Its height allows for two lines, so that the controls hold still while the caption changes. */
+.commentary {
+  display: flex;
+  align-items: center;
+  justify-content: space-between;
+  gap: 0.75rem;
+  min-height: 2.6rem;
+  line-height: 1.3;
+}
+
+.commentary :global(select) { flex: none; width: auto }
 
 .transport { display: flex; align-items: center; gap: 0.3rem }
 .transport .primary { width: 6rem; flex: none }
@@ -34,5 +46,5 @@ h2 { font-size: 1.5rem; line-height: 1.1 }
 }
 
 @media print {
-  .transport { display: none }
+  .transport, .commentary :global(select) { display: none }
 }

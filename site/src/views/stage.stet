@@ -1,9 +1,11 @@
 // The floor, with the controls for stepping through the rounds.
 import icons { Icon }
 import /site/src/rules/cycle { cycle_length }
+import /site/src/rules/dancers { Dancer }
 import /site/src/rules/plan { Plan }
 import /site/src/rules/timing { clock }
 import ./floor { Floor }
+import ./spotlight { DancerPicker, story_so_far }
 import ./words { instruction, who_sits_out }
 
 const preview_pace = 1800ms
@@ -18,10 +20,18 @@ pub view Stage(plan: Plan) {
   var chosen_round: Size = 0
   var is_playing = false
   var glides = false
+  var picked: Dancer? = none
 
   // A cycle that outlasts the practice can still be watched to its end.
   live last_round: Size = max(plan.timing.rounds(), cycle_length(plan.rotation)) - 1
   live round = min(@chosen_round, @last_round)
+
+  // Whoever was picked may have left the class since.
+  live spotlit: Dancer? = if @picked is some(dancer) and plan.rotation.circle.has(dancer) {
+    dancer
+  } else {
+    none
+  }
 
   fn show(next: Size) {
     @glides = (next - @round).abs() == 1
@@ -64,8 +74,23 @@ pub view Stage(plan: Plan) {
       </hgroup>
       <p class="instruction"><Icon name={icons.rotate_cw}/>{instruction(plan.rotation)}</p>
     </header>
-    <Floor rotation={plan.rotation} round={@round} glides={@glides}/>
-    <p class="caption" role="status">{who_sits_out(plan.rotation, @round)}</p>
+    <Floor
+      rotation={plan.rotation}
+      round={@round}
+      glides={@glides}
+      spotlit={@spotlit}
+      on.pick={@picked = if @spotlit == value { none } else { value }}
+    />
+    <div class="commentary">
+      <p class="caption" role="status">
+        if @spotlit is some(dancer) {
+          {story_so_far(plan.rotation, dancer, @round)}
+        } else {
+          {who_sits_out(plan.rotation, @round)}
+        }
+      </p>
+      <DancerPicker circle={plan.rotation.circle} picked={@spotlit} on.pick={@picked = value}/>
+    </div>
     <div class="transport">
       <button class="primary" disabled={@last_round == 0} on.click={@is_playing = not @is_playing}>
         if @is_playing {

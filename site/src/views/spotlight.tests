@@ -1,0 +1,31 @@
+import test_tabs { css, open_tab }
+
+with test_tabs
+
+test "a spotlight follows a dancer, and lights those they've met" {
+  tab = open_tab("/")
+  tab.click(css("[data-dancer=F2]"))
+  expect tab.texts(css(".caption"))
+    == ["F2 dances with L2, has met 1 of 8 leaders, and hasn't waited."]
+  tab.type("Round", "4")
+  expect tab.texts(css(".caption"))
+    == ["F2 sits out, has met 2 of 8 leaders, and has waited twice."]
+  expect tab.texts(css(".token.met")) == ["L2", "L5"] and tab.value("Spotlight") == "F2"
+  tab.click(css("[data-dancer=F2]"))
+  expect tab.count(css(".token:is(.met, .dimmed), .trail")) == 0
+}
+
+test "a mover's trail runs from their first spot to where they are" {
+  tab = open_tab("/?leaders=4&followers=4&step=3")
+  tab.type("Spotlight", "F2")
+  tab.click("Next round")
+  expect tab.attribute(css(".trail"), "points") == "184.6,-0.0 -0.0,-184.6"
+}
+
+test "the spotlight goes out when its dancer leaves" {
+  tab = open_tab("/")
+  tab.type("Spotlight", "L8")
+  expect tab.texts(css(".token.met")) == ["F10"]
+  tab.click("Leaders: less")
+  expect tab.value("Spotlight") == "" and tab.count(css(".token.dimmed")) == 0
+}
