@@ -10,6 +10,7 @@
   --on-dancer: #26101f;
   --stage: #2d1227;
   --stage-light: radial-gradient(circle at 50% 45%, #521c3d, var(--stage) 72%);
+  --stage-control: #4d2542;
   --on-stage: #e9c9d3;
   --good: light-dark(#16704a, #6fd6a3);
   --caution: light-dark(#8f5400, #ffc46b);
@@ -41,3 +42,5 @@ h2 { font-family: var(--font-heading) }
 .chapter { display: grid; grid-template-columns: minmax(0, 1fr); gap: 0.9rem; margin-top: 1.25rem }
 .chapter h2 { font-size: 1.6rem }
 .chapter hgroup { display: grid; gap: 0.15rem; margin: 0 }
+
+:root:has(:modal) { overflow: hidden }

@@ -26,7 +26,7 @@
 
 h2 { align-self: center; font-size: 1.25rem; line-height: 1.2 }
 
-.body { display: grid; gap: 0.55rem; grid-column: 2; line-height: 1.45 }
+.body { display: grid; gap: 0.55rem; grid-column: 2; font-size: 0.93rem; line-height: 1.45 }
 
 @media (width < 34rem) {
   .body { grid-column: 1 / -1 }

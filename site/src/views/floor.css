@@ -13,7 +13,7 @@
 .token :is(rect, circle) { stroke: var(--role); stroke-width: 2 }
 .token.waiting { fill: var(--stage) }
 .token.spotlit :is(rect, circle) { stroke: white; stroke-width: 4; filter: drop-shadow(0 0 8px white) }
-.token.dimmed { opacity: 0.35 }
+.token.dimmed { opacity: 0.45 }
 
 .has-spotlight :global(.paths) { opacity: 0.3 }
 .trail { fill: none; stroke: white; stroke-width: 3.5; stroke-linecap: round; stroke-linejoin: round }

@@ -114,6 +114,7 @@ view Marking(rotation: Rotation, spot: Spot, rings: Rings) {
 view Token(dancer: Dancer, angle: F64, distance: F64, radius: F64, light: Light, ...g) {
   <g
     class="token {dancer.role.name} {light.name}"
+    role="presentation"
     data-dancer={dancer.tag()}
     style.transform="rotate({angle}deg) translateY({-distance}px) scale({radius / 20.0})"
     ...

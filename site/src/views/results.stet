@@ -1,6 +1,9 @@
 // Everything that's worked out from a plan. Any part may propose a better one.
+import icons { Icon }
+import widgets/dialog
 import /site/src/rules/plan { Plan }
 import /site/src/rules/rotation { Rotation }
+import ./class_timer { ClassTimer }
 import ./dance_cards { DanceCards }
 import ./meeting_grid { MeetingGrid }
 import ./stage { Stage }
@@ -10,6 +13,7 @@ import ./swap_finding { SwapFinding }
 import ./time_finding { TimeFinding }
 
 pub view Results(plan: Plan, on.adopt: Plan) {
+  var is_timing = false
   live circle = plan.rotation.circle
 
   fn rotate_by(rotation: Rotation) { on.adopt(Plan { ..plan, rotation }) }
@@ -20,6 +24,9 @@ pub view Results(plan: Plan, on.adopt: Plan) {
       <StepFinding rotation={plan.rotation} on.choose={rotate_by(value)}/>
       <TimeFinding plan={plan} on.choose={on.adopt(Plan { ..plan, timing: value })}/>
       <SwapFinding rotation={plan.rotation} on.choose={rotate_by(value)}/>
+      <button class="primary run" disabled={@circle.couples() == 0} on.click={@is_timing = true}>
+        <Icon name={icons.timer}/>"Run the class"
+      </button>
     </div>
   </div>
   if @circle.couples() > 0 and @circle.size() > 1 {
@@ -27,4 +34,6 @@ pub view Results(plan: Plan, on.adopt: Plan) {
   }
   if @circle.couples() > 0 { <MeetingGrid plan={plan}/> }
   <DanceCards plan={plan}/>
+  if @is_timing { <ClassTimer plan={plan} on.close={@is_timing = false}/> }
+  <dialog.ConfirmDialog/>
 }

@@ -35,7 +35,8 @@ h2 { font-size: 1.5rem; line-height: 1.1 }
   line-height: 1.3;
 }
 
-.commentary :global(select) { flex: none; width: auto }
+.commentary :global(select) { flex: none; width: auto; background-color: var(--stage-control) }
+.commentary :global(option) { background: var(--stage) }
 
 .transport { display: flex; align-items: center; gap: 0.3rem }
 .transport .primary { width: 6rem; flex: none }

@@ -1,0 +1,16 @@
+const two_rounds = Timing { practice_minutes: 5, partner_seconds: 120 }
+
+expect progress(two_rounds, 0) == Progress { round: 0, seconds_left: 120 }
+expect progress(two_rounds, 119_999) == Progress { round: 0, seconds_left: 1 }
+expect progress(two_rounds, 120_000) == Progress { round: 1, seconds_left: 120 }
+expect progress(two_rounds, each(240_000, 9_000_000)) == Progress { round: 1, seconds_left: 0 }
+
+test "time that passes in a pause isn't counted" {
+  var watch = Stopwatch()
+  watch.toggle(1000)
+  watch.toggle(4000)
+  expect watch.elapsed_ms(60_000) == 3000
+  watch.toggle(60_000)
+  expect watch.elapsed_ms(62_000) == 5000
+  expect watch.elapsed_ms(0) == 3000
+}

@@ -1,0 +1,133 @@
+// The plan put to work: a countdown that's large enough to read across the room.
+import icons { Icon }
+import router
+import widgets/dialog
+import /site/src/rules/plan { Plan }
+import /site/src/rules/stopwatch { Phase, Progress, Stopwatch, progress }
+import /site/src/rules/timing { clock }
+import ./floor { Floor }
+import ./words { instruction, who_sits_out }
+
+// How long the call to change partners stays up at the start of a round.
+const change_seconds = 5
+
+pub view ClassTimer(plan: Plan, on.close) {
+  var watch = Stopwatch()
+  var now_ms = Clock.now().ms()
+
+  live at = progress(plan.timing, @watch.elapsed_ms(@now_ms))
+  live phase = @watch.phase(plan.timing, @now_ms)
+  live is_under_way = @phase is :running | :paused
+  live seconds_in = plan.timing.round_seconds() - @at.seconds_left
+  live is_changing = @phase == :running and @at.round > 0 and @seconds_in < change_seconds
+
+  task tick {
+    run while @phase == :running
+
+    loop {
+      await sleep(200ms)
+      @now_ms = Clock.now().ms()
+    }
+  }
+
+  task guard_the_class {
+    run while @is_under_way
+
+    await router.ask_before_leaving("The class timer will stop. Leave anyway?")
+  }
+
+  fn start_or_pause() {
+    @now_ms = Clock.now().ms()
+    @watch.toggle(@now_ms)
+  }
+
+  fn go_to(round: Size) {
+    @now_ms = Clock.now().ms()
+    @watch.set(round * plan.timing.round_seconds() * 1000, @now_ms)
+  }
+
+  action leave() {
+    skip if running
+
+    if @is_under_way {
+      is_sure = await dialog.confirm("End the class?", accept: "End it", decline: "Keep going")
+      if not is_sure { return }
+    }
+
+    await on.close()
+  }
+
+  <dialog.Dialog class="timer dark" aria-label="Class timer" on.close={leave()}>
+    <div class="room" class.changing={@is_changing}>
+      <button class="ghost icon leave" aria-label="Close the timer" on.click={leave()}>
+        <Icon name={icons.x}/>
+      </button>
+      <Floor rotation={plan.rotation} round={@at.round} glides={@at.round > 0}/>
+      <div class="board">
+        <h2>"Round {@at.round + 1} of {plan.timing.rounds()}"</h2>
+        <p class="countdown" role="timer">{clock(@at.seconds_left)}</p>
+        <progress
+          aria-label="Time left in this round"
+          max={plan.timing.round_seconds()}
+          value={@at.seconds_left}
+        ></progress>
+        <Call plan={plan} at={@at} is_changing={@is_changing}/>
+        <Buttons
+          phase={@phase}
+          round={@at.round}
+          on.toggle={start_or_pause()}
+          on.go={go_to(value)}
+        />
+      </div>
+    </div>
+  </dialog.Dialog>
+}
+
+// What the teacher would call out.
+view Call(plan: Plan, at: Progress, is_changing: Bool) {
+  <div class="call" role="status">
+    if at.is_finished() {
+      <p class="loud">"That's the last dance!"</p>
+      <p>"Thank your partner."</p>
+    } else if is_changing {
+      <p class="loud">"Change partners!"</p>
+      <p>"{instruction(plan.rotation)}."</p>
+    } else {
+      <p class="loud">{who_sits_out(plan.rotation, at.round)}</p>
+      if at.round + 1 < plan.timing.rounds() {
+        <p>"Next: {instruction(plan.rotation)}."</p>
+      } else {
+        <p>"This is the last round."</p>
+      }
+    }
+  </div>
+}
+
+table main_label(phase: Phase) -> Str {
+  :ready    => "Start"
+  :running  => "Pause"
+  :paused   => "Resume"
+  :finished => "Start over"
+}
+
+view Buttons(phase: Phase, round: Size, on.toggle, on.go: Size) {
+  <div class="buttons">
+    <button aria-label="Go back a round" disabled={round == 0} on.click={on.go(round - 1)}>
+      <Icon name={icons.skip_back}/>
+    </button>
+    <button
+      class="primary"
+      autofocus
+      on.click={if phase == :finished { on.go(0) } else { on.toggle() }}
+    >
+      {main_label(phase)}
+    </button>
+    <button
+      aria-label="Skip ahead a round"
+      disabled={phase == :finished}
+      on.click={on.go(round + 1)}
+    >
+      <Icon name={icons.skip_forward}/>
+    </button>
+  </div>
+}

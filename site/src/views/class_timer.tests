@@ -1,0 +1,68 @@
+import test_tabs { BrowserTab, css, open_tab, wait }
+
+with test_tabs
+
+// Three rounds of twenty seconds.
+fn open_timer() -> BrowserTab {
+  tab = open_tab("/?minutes=1&seconds=20")
+  tab.click("Run the class")
+  tab
+}
+
+fn board(tab: BrowserTab) -> List<Text> { tab.texts(css(".board :is(h2, p)")) }
+
+test "the timer waits to be started, calls each change and then ends" {
+  tab = open_timer()
+  wait(1m)
+  next = "Next: Followers move 2 places clockwise."
+  expect board(tab) == ["Round 1 of 3", "0:20", "F4, F8 and F11 sit out.", next]
+  tab.click("Start")
+  wait(21500ms)
+  expect board(tab)
+    == ["Round 2 of 3", "0:19", "Change partners!", "Followers move 2 places clockwise."]
+  expect tab.texts(css(".room .token.waiting")) == ["F2", "F6", "F9"]
+  wait(25s)
+  expect board(tab)
+    == ["Round 3 of 3", "0:14", "F4, F7 and F11 sit out.", "This is the last round."]
+  wait(1m)
+  expect board(tab) == ["Round 3 of 3", "0:00", "That's the last dance!", "Thank your partner."]
+  tab.click("Start over")
+  wait(1500ms)
+  expect board(tab)[..2] == ["Round 1 of 3", "0:19"]
+}
+
+test "a pause holds the time, and a skip gives the next round all of its own" {
+  tab = open_timer()
+  tab.click("Start")
+  wait(7500ms)
+  tab.click("Pause")
+  wait(10m)
+  tab.click("Resume")
+  wait(1s)
+  expect board(tab)[..2] == ["Round 1 of 3", "0:12"]
+  tab.click("Skip ahead a round")
+  expect board(tab)[..2] == ["Round 2 of 3", "0:20"]
+  tab.click("Go back a round")
+  expect board(tab)[..2] == ["Round 1 of 3", "0:20"]
+}
+
+test "a stray Escape doesn't end a class that's under way" {
+  tab = open_timer()
+  tab.click("Start")
+  wait(2500ms)
+  tab.press("escape")
+  wait(3s)
+  tab.click("Keep going")
+  expect board(tab)[1] == "0:15"
+  tab.click("Close the timer")
+  tab.click("End it")
+  expect board(tab) == []
+  tab.click("Run the class")
+  expect board(tab)[1] == "0:20"
+  tab.press("escape")
+  expect board(tab) == []
+}
+
+test "a class in which nobody can dance can't be run" {
+  expect open_tab("/?leaders=0").is_disabled("Run the class")
+}
