@@ -4,10 +4,13 @@ import ./rules/dancers { Headcount }
 import ./rules/plan { Setup }
 import ./rules/rotation { Step }
 import ./rules/timing { PartnerSeconds, PracticeMinutes }
+import ./views/device { BrowserDevice, Device }
 import ./views/results { Results }
 import ./views/setup_form { SetupForm }
 
 const config = site.Config { base: "./" }
+
+with Device = BrowserDevice {}
 
 view Layout(children: view()) {
   <main class="page">

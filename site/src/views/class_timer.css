@@ -46,6 +46,8 @@ progress { width: 80% }
 .buttons button:not(.primary) { background: var(--stage-control) }
 .buttons .primary { width: 9rem }
 
+label { margin-top: 1vmin; color: var(--on-stage) }
+
 @media (orientation: landscape) {
   .room { grid-template-columns: minmax(0, 6fr) minmax(0, 5fr) }
   .room > :global(.floor) { max-width: min(100%, 94dvh) }

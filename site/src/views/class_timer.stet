@@ -5,6 +5,7 @@ import widgets/dialog
 import /site/src/rules/plan { Plan }
 import /site/src/rules/stopwatch { Phase, Progress, Stopwatch, progress }
 import /site/src/rules/timing { clock }
+import ./device { Device }
 import ./floor { Floor }
 import ./words { instruction, who_sits_out }
 
@@ -14,6 +15,7 @@ const change_seconds = 5
 pub view ClassTimer(plan: Plan, on.close) {
   var watch = Stopwatch()
   var now_ms = Clock.now().ms()
+  var has_bell = true
 
   live at = progress(plan.timing, @watch.elapsed_ms(@now_ms))
   live phase = @watch.phase(plan.timing, @now_ms)
@@ -26,7 +28,20 @@ pub view ClassTimer(plan: Plan, on.close) {
 
     loop {
       await sleep(200ms)
+      round_before = @at.round
       @now_ms = Clock.now().ms()
+      is_final = @at.is_finished()
+      if @has_bell and (is_final or @at.round > round_before) { Device.ring_bell(is_final) }
+    }
+  }
+
+  // The browser lets the screen go whenever the tab is hidden, so it's asked again on each return.
+  task hold_the_screen {
+    restart on @phase
+
+    loop {
+      Device.keep_awake(@phase == :running)
+      await Window.wait_for(["visibilitychange"])
     }
   }
 
@@ -37,6 +52,7 @@ pub view ClassTimer(plan: Plan, on.close) {
   }
 
   fn start_or_pause() {
+    Device.prepare_bell()
     @now_ms = Clock.now().ms()
     @watch.toggle(@now_ms)
   }
@@ -54,6 +70,7 @@ pub view ClassTimer(plan: Plan, on.close) {
       if not is_sure { return }
     }
 
+    Device.keep_awake(false)
     await on.close()
   }
 
@@ -78,6 +95,9 @@ pub view ClassTimer(plan: Plan, on.close) {
           on.toggle={start_or_pause()}
           on.go={go_to(value)}
         />
+        <label>
+          <input type="checkbox" role="switch" checked={edit @has_bell}/>"Ring at each change"
+        </label>
       </div>
     </div>
   </dialog.Dialog>

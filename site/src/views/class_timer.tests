@@ -66,3 +66,41 @@ test "a stray Escape doesn't end a class that's under way" {
 test "a class in which nobody can dance can't be run" {
   expect open_tab("/?leaders=0").is_disabled("Run the class")
 }
+
+type QuietDevice {}
+
+QuietDevice is Device {
+  fn prepare_bell(self) {}
+  fn ring_bell(self, _is_final: Bool) {}
+  fn keep_awake(self, _is_wanted: Bool) {}
+}
+
+test "the bell rings once at each change and at the end, unless it's off"
+    with Device = QuietDevice {} {
+  tab = open_timer()
+  tab.click("Start")
+  wait(19s)
+  expect Device.ring_bell.calls.size == 0
+  wait(1m)
+  expect Device.ring_bell.calls.map(call => call.args.is_final) == [false, false, true]
+  tab.click("Ring at each change")
+  tab.click("Start over")
+  wait(2m)
+  expect Device.ring_bell.calls.size == 3
+}
+
+fn is_kept_awake() -> Bool { Device.keep_awake.calls.last()?.args.is_wanted else false }
+
+test "the screen is kept on only while the timer runs" with Device = QuietDevice {} {
+  tab = open_timer()
+  expect not is_kept_awake()
+  tab.click("Start")
+  expect is_kept_awake()
+  wait(1s)
+  tab.click("Pause")
+  expect not is_kept_awake()
+  tab.click("Resume")
+  tab.click("Close the timer")
+  tab.click("End it")
+  expect not is_kept_awake()
+}

@@ -1,0 +1,59 @@
+// What the class timer asks of the device: a bell, and a screen that stays on.
+import browser
+
+pub port Device {
+  prepare_bell()
+  ring_bell(is_final: Bool)
+  keep_awake(is_wanted: Bool)
+}
+
+pub data BrowserDevice {}
+
+pub BrowserDevice is Device {
+  fn prepare_bell(self) { open_audio() }
+  fn ring_bell(self, is_final: Bool) { play_notes(is_final) }
+  fn keep_awake(self, is_wanted: Bool) { set_wake_lock(is_wanted) }
+}
+
+// A browser allows sound only after a click or a key press, so this is made when one comes.
+var audio: AudioContext? = none
+
+fn open_audio() {
+  if @audio is none and window.supports("AudioContext") { @audio = AudioContext() }
+}
+
+// Two rising notes call a change, and four end the class.
+fn play_notes(is_final: Bool) {
+  context = @audio else return
+  notes: List<F64> = if is_final { [523.25, 659.25, 783.99, 1046.5] } else { [783.99, 1046.5] }
+  for beat, frequency in notes {
+    strike(context, frequency, context.current_time + 0.2 * F64(beat))
+  }
+}
+
+fn strike(context: AudioContext, frequency: F64, start: F64) {
+  tone = OscillatorNode(context, frequency: frequency, type: :triangle)
+  volume = GainNode(context)
+  volume.gain.set_value_at_time(0.4, start)
+  volume.gain.exponential_ramp_to_value_at_time(0.001, start + 1.4)
+  tone.connect(volume)
+  volume.connect(context.destination)
+  tone.start(start)
+  tone.stop(start + 1.4)
+}
+
+var wake_lock: WakeLockSentinel? = none
+
+// A device may refuse, as it does to save its battery. The timer keeps time all the same.
+action set_wake_lock(is_wanted: Bool) {
+  queue if running
+
+  if @wake_lock is some(held) {
+    @wake_lock = none
+    await held.release() catch _ {}
+  }
+
+  if is_wanted and window.supports("WakeLock") {
+    @wake_lock = await window.navigator.wake_lock.request(type: :screen) catch _ { return }
+  }
+}
