@@ -1,4 +1,4 @@
-import test_tabs { open_tab }
+import test_tabs { css, open_tab }
 
 with test_tabs
 
@@ -22,4 +22,28 @@ test "an empty class asks for dancers" {
   tab = open_tab("/?leaders=0&followers=0")
   expect tab.is_visible("The floor is empty. Add some leaders and followers to begin.")
   expect tab.is_disabled("Leaders: less")
+}
+
+test "the page fits a small phone, whatever the size of the class" {
+  tab = open_tab(each("/", "/?leaders=60&followers=41&step=25"))
+  tab.resize(340, 700)
+  expect not tab.overflows_horizontally(css("html"))
+}
+
+test "every part follows when the class shrinks to nothing and grows again" {
+  tab = open_tab("/?leaders=2&followers=3")
+  tab.type("Spotlight", "F3")
+  tab.type("Round", "10")
+  tab.type("Practice time", "3")
+  for _ in 0..3 { tab.click("Followers: less") }
+  for _ in 0..2 { tab.click("Leaders: less") }
+  tab.click("Followers: more")
+  tab.click("Leaders: more")
+  expect tab.texts(css(".token")) == ["L1", "F1"]
+  expect tab.texts(css("#cards .partner")) == ["L1"]
+}
+
+test "clicking and typing at random never breaks the page" {
+  set_time_limit(120s)
+  open_tab(each("/", "/?leaders=4&followers=2&minutes=1&seconds=20")).run_random_steps(80)
 }

@@ -1,6 +1,6 @@
 // Meetings and rest for each dancer, over the practice or over the full cycle.
 import fields
-import extra/data_table { Query, column }
+import extra/data_table { Column, Query, column }
 import widgets/tabs
 import /site/src/rules/cards { Card, card_of }
 import /site/src/rules/cycle { cycle_length }
@@ -13,15 +13,17 @@ import ./words { rounds }
 // No cycle is longer than this, so the rounds that are left out only repeat those that show.
 const most_rounds_shown = max_headcount
 
-const columns = [
+const figure_columns = [
   column("index", "Dancer"),
   column("met", "Partners met"),
   column("dances", "Dances"),
   column("waits", "Waits"),
   column("rest_seconds", "Rest"),
   column("longest_wait", "Waits in a row"),
-  column("order", "Round by round", cell_class: "wrap", has_data: false),
 ]
+
+// A round's column has the round's own number as its field.
+fn round_column(round: Int) -> Column { column("{round}", "R{round + 1}", has_data: false) }
 
 // The figures that the table can be sorted by.
 data Tally { index: Int, met: Int, dances: Int, waits: Int, rest_seconds: Int, longest_wait: Int }
@@ -50,7 +52,10 @@ pub view DanceCards(plan: Plan) {
   <section class="chapter" id="cards">
     <hgroup>
       <h2>"Dance cards"</h2>
-      <p>"Meetings and rest for each dancer."</p>
+      <p>
+        "Meetings and rest for each dancer, and then their partner in each round."
+        <span class="narrow-only">" Swipe sideways to see them."</span>
+      </p>
     </hgroup>
     <div class="choices">
       <tabs.Tabs
@@ -75,41 +80,51 @@ pub view DanceCards(plan: Plan) {
       <CardTable
         cards={@circle.dancers(@role).map(dancer => card_of(plan.rotation, dancer, @round_count))}
         role={@role}
+        rounds_shown={min(@round_count, most_rounds_shown)}
         others={@circle.headcount(@role.other())}
         round_seconds={plan.timing.round_seconds()}
       />
     </tabs.Panel>
+    if @round_count > most_rounds_shown {
+      <p class="muted">
+        "All {@round_count} rounds are counted. The first {most_rounds_shown} are listed, and the rest repeat them."
+      </p>
+    }
   </section>
 }
 
-view CardTable(cards: List<Card>, role: Role, others: Int, round_seconds: Int) {
+view CardTable(cards: List<Card>, role: Role, rounds_shown: Size, others: Int, round_seconds: Int) {
   var query = Query { page_size: max_headcount }
   live tallies = cards.map(card => tally(card, round_seconds))
+  live columns = figure_columns + List.filled_by(rounds_shown, round => round_column(round))
   live table =
-    data_table.table(@tallies, row => "{row.index}", columns, @query, on.query: @query = value)
+    data_table.table(@tallies, row => "{row.index}", @columns, @query, on.query: @query = value)
 
-  <data_table.Table table={@table} label="Dance cards" empty="There are no {role.plural}.">
+  <data_table.Table
+    table={@table}
+    label="Dance cards"
+    empty="There are no {role.plural}."
+    cards={false}
+    class="card-table pin-first"
+  >
     view cell(row, field) {
       match field {
         "index" => <Badge dancer={Dancer { role, index: row.index }}/>
         "met" => "{row.met} of {others}"
         "rest_seconds" => "{clock(row.rest_seconds)}"
-        "order" => if cards.get(row.index) is some(card) { <Order partners={card.partners}/> }
-        else => "{@table.cell_text(row, field)}"
+        else => if field.to_int() is some(round) {
+          <Partner partner={cards[row.index].partners[round]}/>
+        } else {
+          "{@table.cell_text(row, field)}"
+        }
       }
     }
   </data_table.Table>
 }
 
-view Order(partners: List<Dancer?>) {
-  <ol class="order">
-    for round, partner in partners[..min(partners.size, most_rounds_shown)] key round {
-      if partner is some(dancer) {
-        <li class={dancer.role.name} title="Round {round + 1}">{dancer.tag()}</li>
-      } else {
-        <li class="wait" title="Round {round + 1}">"wait"</li>
-      }
-    }
-    if partners.size > most_rounds_shown { <li class="more">"and so on"</li> }
-  </ol>
+view Partner(partner: Dancer?) {
+  match partner {
+    some(dancer) => <span class="partner {dancer.role.name}">{dancer.tag()}</span>
+    none => <span class="partner wait">"wait"</span>
+  }
 }

@@ -3,11 +3,11 @@ import test_tabs { BrowserTab, css, open_tab }
 with test_tabs
 
 fn figures(tab: BrowserTab, row: Int) -> List<Text> {
-  tab.texts(css("#cards tbody tr:nth-child({row}) > :not(:last-child)"))
+  tab.texts(css("#cards tbody tr:nth-child({row}) > :nth-child(-n + 6)"))
 }
 
 fn order(tab: BrowserTab, row: Int) -> Text {
-  tab.texts(css("#cards tbody tr:nth-child({row}) li")).join(" ")
+  tab.texts(css("#cards tbody tr:nth-child({row}) .partner")).join(" ")
 }
 
 test "each follower's card counts their partners, dances and rest" {
@@ -43,7 +43,10 @@ test "sorting by waits keeps each dancer with their own rounds" {
 test "the largest class is listed whole, and a long practice is counted whole" {
   tab = open_tab("/?leaders=30&followers=60&step=1&minutes=180&seconds=10")
   expect figures(tab, 60) == ["F60", "30 of 30", "540", "540", "90:00", "1"]
-  expect order(tab, 60).ends_with("wait L30 and so on")
+  expect order(tab, 60).ends_with("L29 wait L30")
+  expect tab.is_visible(
+    "All 1080 rounds are counted. The first 60 are listed, and the rest repeat them."
+  )
 }
 
 test "a role with nobody in it says so" {

@@ -1,14 +1,18 @@
 .sheet {
-  max-height: 80vh;
+  justify-self: start;
+  max-width: 100%;
+  max-height: 85vh;
+  padding: 0 0.5rem 0.5rem 0;
   overflow: auto;
   border: 1px solid var(--border);
   border-radius: 1rem;
   background: var(--card);
 }
 
-table { display: table; width: 100%; margin: 0; border-collapse: separate; border-spacing: 0 }
+table { display: table; width: auto; margin: 0; border-collapse: separate; border-spacing: 0 }
 
 th, td {
+  width: 7rem;
   min-width: 2.3rem;
   height: 2.3rem;
   padding: 0 0.15rem;

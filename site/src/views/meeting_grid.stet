@@ -9,7 +9,12 @@ pub view MeetingGrid(plan: Plan) {
   <section class="chapter" id="meetings">
     <hgroup>
       <h2>"Who meets whom"</h2>
-      <p>"Each number is the round in which that couple first dance."</p>
+      <p>
+        "Each number is the round in which that couple first dance."
+        if circle.followers > 7 {
+          <span class="narrow-only">" Swipe sideways for the rest."</span>
+        }
+      </p>
     </hgroup>
     <div class="sheet" tabindex="0" role="region" aria-label="Meetings">
       <table>

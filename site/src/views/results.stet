@@ -29,7 +29,7 @@ pub view Results(plan: Plan, on.adopt: Plan) {
       </button>
     </div>
   </div>
-  if @circle.couples() > 0 and @circle.size() > 1 {
+  if @circle.couples() > 0 and @circle.size() > 2 {
     <StepGallery rotation={plan.rotation} on.choose={rotate_by(value)}/>
   }
   if @circle.couples() > 0 { <MeetingGrid plan={plan}/> }

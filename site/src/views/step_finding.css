@@ -3,7 +3,7 @@
 li {
   margin: 0;
   padding-inline-start: 0.6rem;
-  border-inline-start: 0.3rem solid oklch(70% 0.15 calc(var(--hue) * 1deg));
+  border-inline-start: 0.3rem solid oklch(70% 0.15 calc(var(--hue, 0) * 1deg));
 }
 
 li.more { border-color: var(--border); color: var(--muted-foreground) }

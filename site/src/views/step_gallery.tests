@@ -22,7 +22,9 @@ test "a step that makes someone wait twice running says so" {
   ]
 }
 
-test "there's no choice of steps without two spots and both roles" {
+test "there's no choice of steps without three spots and both roles" {
   expect open_tab("/").count(css("#steps")) == 1
-  expect open_tab(each("/?leaders=1&followers=1", "/?leaders=0")).count(css("#steps")) == 0
+  expect open_tab(each("/?leaders=1&followers=1", "/?leaders=1&followers=2", "/?leaders=0"))
+      .count(css("#steps"))
+    == 0
 }

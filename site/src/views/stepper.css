@@ -35,5 +35,5 @@ input {
   text-align: center;
 }
 
-small { font-size: 0.78rem; line-height: 1.3 }
+small { margin: 0; font-size: 0.78rem; line-height: 1.3 }
 small:not(.danger) { color: var(--muted-foreground) }

@@ -63,7 +63,12 @@ view Figures(plan: Plan) {
   (fewest, most) = wait_range(rotation, fitted)
 
   <dl class="figures">
-    <div><dt>"rounds"</dt><dd>{fitted}</dd></div>
+    <div>
+      <dt>
+        if fitted == 1 { "round" } else { "rounds" }
+      </dt>
+      <dd>{fitted}</dd>
+    </div>
     <div>
       <dt>"couples meet"</dt>
       <dd>
