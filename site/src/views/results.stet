@@ -1,6 +1,7 @@
 // Everything that's worked out from a plan. Any part may propose a better one.
 import icons { Icon }
 import widgets/dialog
+import widgets/toasts
 import /site/src/rules/plan { Plan }
 import /site/src/rules/rotation { Rotation }
 import ./class_timer { ClassTimer }
@@ -36,4 +37,5 @@ pub view Results(plan: Plan, on.adopt: Plan) {
   <DanceCards plan={plan}/>
   if @is_timing { <ClassTimer plan={plan} on.close={@is_timing = false}/> }
   <dialog.ConfirmDialog/>
+  <toasts.ToastList/>
 }

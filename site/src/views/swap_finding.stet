@@ -1,4 +1,5 @@
 // Whether anyone swapping roles would help.
+import widgets/toasts
 import /site/src/rules/advice { Swap, helpful_swaps }
 import /site/src/rules/circle { Circle }
 import /site/src/rules/cycle { cycle_length }
@@ -6,7 +7,28 @@ import /site/src/rules/rotation { Rotation }
 import ./finding { Finding }
 import ./words { people, places, rounds }
 
+data Trial { before: Rotation, after: Rotation }
+
 pub view SwapFinding(rotation: Rotation, on.choose: Rotation) {
+  var trial: Trial? = none
+
+  // Undo is withdrawn once the class is changed again, since it would erase that change too.
+  task offer_undo {
+    run while @trial?.after == rotation
+    restart on @trial
+
+    tried = @trial else return
+    circle = tried.after.circle
+    notice = "Now {people(circle.leaders, :leader)} and {people(circle.followers, :follower)}."
+    if await toasts.show_with_button(notice, "Undo") { await on.choose(tried.before) }
+    @trial = none
+  }
+
+  fn try_out(swap: Swap) {
+    @trial = Trial { before: rotation, after: swap.rotation }
+    on.choose(swap.rotation)
+  }
+
   swaps = helpful_swaps(rotation)
 
   if swaps.is_empty() {
@@ -22,7 +44,7 @@ pub view SwapFinding(rotation: Rotation, on.choose: Rotation) {
             <button
               class="small"
               aria-label="Try it: {request(rotation.circle, swap)}"
-              on.click={on.choose(swap.rotation)}
+              on.click={try_out(swap)}
             >
               "Try it"
             </button>

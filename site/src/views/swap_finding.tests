@@ -35,3 +35,18 @@ test "spare leaders are asked to follow, up to as many as balance the class" {
   expect finding(tab)[1]
     == "The roles are even, so nobody waits. A swap would leave two people without a partner."
 }
+
+test "a swap can be undone, step and all" {
+  tab = open_tab("/")
+  tab.click("Try it: 1 follower leads")
+  expect tab.is_visible("Now 9 leaders and 10 followers.")
+  tab.click("Undo")
+  expect entries(tab) == ["8", "11", "2"]
+}
+
+test "Undo goes once the class has been changed again" {
+  tab = open_tab("/")
+  tab.click("Try it: 1 follower leads")
+  tab.click("Leaders: more")
+  expect not tab.is_visible("Undo")
+}
