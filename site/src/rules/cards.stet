@@ -44,6 +44,7 @@ pub proof fn waits_are_equal(rotation: Rotation, a: Dancer, b: Dancer) {
   claim card_of(rotation, a, rounds).waits()
     == rotation.circle.headcount(a.role) - rotation.circle.couples()
 
+  // Each count is worked out by itself, and depends only on the role.
   waits_in_a_cycle(rotation, a)
   waits_in_a_cycle(rotation, b)
 }

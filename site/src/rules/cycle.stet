@@ -69,6 +69,8 @@ pub proof fn loops_never_mix(rotation: Rotation, dancer: Dancer, round: Size) {
   }
 
   stays_in_loop(rotation, dancer, round)
+
+  // Partners share a spot, and each is still in their own loop.
   if rotation.partner_of(dancer, round) is some(partner) { stays_in_loop(rotation, partner, round) }
 }
 

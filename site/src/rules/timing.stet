@@ -34,6 +34,11 @@ pub fn Timing.quickened_to_fit(self, rounds: Size) -> Timing? {
     timing.rounds() >= rounds and timing.practice_minutes == @practice_minutes
   }
 
+  claim if result is none {
+    rounds * min_partner_seconds > @practice_seconds()
+      or @practice_seconds() > rounds * max_partner_seconds
+  }
+
   seconds = @practice_seconds() / rounds / pace_grain * pace_grain
   Timing { ..self, partner_seconds: try PartnerSeconds.of(seconds) }
 }
@@ -43,6 +48,8 @@ pub fn Timing.lengthened_to_fit(self, rounds: u8) -> Timing? {
   claim if result is some(timing) {
     timing.rounds() >= rounds and timing.partner_seconds == @partner_seconds
   }
+
+  claim (result is none) == (rounds == 0 or @partner_seconds * rounds > max_practice_minutes * 60)
 
   minutes = (@partner_seconds * Int(rounds)).ceil_div(60)
   Timing { ..self, practice_minutes: try PracticeMinutes.of(minutes) }

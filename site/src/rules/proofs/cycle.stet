@@ -51,7 +51,6 @@ proof fn returns_after_a_cycle(rotation: Rotation, start: Int) {
   (size, step) = (rotation.circle.size(), rotation.step)
   laps = step / loop_count(rotation)
   prove cycle_length(rotation) * step == laps * size
-  division_is_unique(start + laps * size, size, laps, start)
 }
 
 // If a mover came back early, a number between zero and the circle's size would be a multiple of
@@ -67,7 +66,6 @@ proof fn visits_once(rotation: Rotation, start: Int, early: Int, late: Int) {
   prove rounds * step == laps * size
   prove rounds * loop_count(rotation) == (rounds * x + laps * y) * size
   prove 0 < rounds * loop_count(rotation) < size
-  division_is_unique(rounds * loop_count(rotation), size, rounds * x + laps * y, 0)
 }
 
 proof fn stays_in_loop(rotation: Rotation, dancer: Dancer, round: Size) {
