@@ -91,3 +91,11 @@ pub fn helpful_swaps(rotation: Rotation) -> List<Swap> {
 
   swaps
 }
+
+// An even class has no waiting to cut, but one swap widens its circle, which may undo a trap.
+pub fn swap_would_only_untangle(rotation: Rotation) -> Bool {
+  size = rotation.circle.size()
+  if rotation.circle.waiting_count() > 0 or is_complete(rotation) { return false }
+  followers = Headcount.of(size + 1) else return false
+  is_complete(Rotation { ..rotation, circle: Circle { leaders: size - 1, followers } })
+}

@@ -37,3 +37,9 @@ test "a lopsided class is offered one swap, two, and enough to balance it" {
 
 expect helpful_swaps(class(8, each(7, 8, 9), 1)) == []
 expect helpful_swaps(class(0, 2, 1)) == [Swap { count: 1, rotation: class(1, 1, 1) }]
+
+expect swap_would_only_untangle(class(8, 8, 2))
+
+expect not swap_would_only_untangle(
+  each(class(8, 8, 3), class(8, 8, 6), class(7, 8, 2), class(60, 60, 2))
+)

@@ -1,6 +1,6 @@
 // Whether anyone swapping roles would help.
 import widgets/toasts
-import /site/src/rules/advice { Swap, helpful_swaps }
+import /site/src/rules/advice { Swap, helpful_swaps, swap_would_only_untangle }
 import /site/src/rules/circle { Circle }
 import /site/src/rules/cycle { cycle_length }
 import /site/src/rules/rotation { Rotation }
@@ -31,7 +31,11 @@ pub view SwapFinding(rotation: Rotation, on.choose: Rotation) {
 
   swaps = helpful_swaps(rotation)
 
-  if swaps.is_empty() {
+  if swap_would_only_untangle(rotation) {
+    <Finding id="swap-finding" tone={:caution} title="Change the step, not the roles">
+      <p>"One swap would break the loops, but two people would then wait in every round."</p>
+    </Finding>
+  } else if swaps.is_empty() {
     <Finding id="swap-finding" tone={:good} title="Swapping roles wouldn't help">
       <p>{why_not(rotation.circle)}</p>
     </Finding>

@@ -50,3 +50,10 @@ test "Undo goes once the class has been changed again" {
   tab.click("Leaders: more")
   expect not tab.is_visible("Undo")
 }
+
+test "an even class that's trapped is told what a swap would cost" {
+  expect finding(open_tab("/?leaders=8&followers=8&step=2")) == [
+    "Change the step, not the roles",
+    "One swap would break the loops, but two people would then wait in every round.",
+  ]
+}
