@@ -104,3 +104,14 @@ test "the screen is kept on only while the timer runs" with Device = QuietDevice
   tab.click("End it")
   expect not is_kept_awake()
 }
+
+test "the timer and its bar keep time while the tab is hidden" with Device = QuietDevice {} {
+  tab = open_timer()
+  tab.click("Start")
+  tab.hide()
+  wait(45500ms)
+  tab.show()
+  wait(200ms)
+  expect board(tab)[..2] == ["Round 3 of 3", "0:15"]
+  expect tab.attribute(css(".board progress"), "value") == "15"
+}

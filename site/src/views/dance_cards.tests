@@ -54,3 +54,10 @@ test "a role with nobody in it says so" {
   tab.click("Leaders (0)")
   expect tab.is_visible("There are no leaders.")
 }
+
+test "a round that's cut short by the end of practice is a short rest" {
+  tab = open_tab("/?minutes=2")
+  expect tab.texts(css("#cards thead th"))
+    == ["Dancer", "Partners met", "Dances", "Waits", "Rest", "Waits in a row", "R1"]
+  expect figures(tab, 4) == ["F4", "0 of 8", "0", "1", "2:00", "1"]
+}

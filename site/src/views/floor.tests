@@ -44,3 +44,21 @@ test "each loop is drawn through its own spots" {
   expect corners(tab, ".stage .paths polyline:first-child") == [(0, -185), (0, 185), (0, -185)]
   expect corners(tab, ".stage .paths polyline:last-child") == [(185, 0), (-185, 0), (185, 0)]
 }
+
+test "a couple stand one behind the other, with the mover on the outside" {
+  tab = open_tab("/")
+  mover = tab.bounding_box(css("[data-dancer=F1]"))
+  expect mover.y + mover.height <= tab.bounding_box(css("[data-dancer=L1]")).y
+}
+
+test "a loop has one color for its line, its spots and its place in the list" {
+  tab = open_tab("/?followers=12&step=3")
+  (index, hue) = each((0, 350), (1, 127), (2, 264))
+  for selector in [
+    ".stage .paths polyline:nth-child({index + 1})",
+    ".stage .spot[transform='rotate({90 + 30 * index})']",
+    ".loops li:nth-child({index + 1})",
+  ] {
+    expect (tab.attribute(css(selector), "style") else "").contains("--hue: {hue}")
+  }
+}

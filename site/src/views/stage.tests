@@ -42,3 +42,19 @@ test "a new circle goes back to round one, and a shorter practice keeps the roun
   tab.type("Leaders", "11")
   expect showing(tab) == ["Round 1", "0:00 to 3:00", "Everyone dances."]
 }
+
+test "the larger role is told to move, wherever the page says so" {
+  saying = css("#leaders-hint, #followers-hint, .instruction, #time-finding div:last-child > dt")
+  expect open_tab("/").texts(saying) == [
+    "stay where they are",
+    "move round the circle",
+    "Followers move 2 places clockwise",
+    "waits per follower",
+  ]
+  expect open_tab("/?leaders=12&step=1").texts(saying) == [
+    "move round the circle",
+    "stay where they are",
+    "Leaders move 1 place clockwise",
+    "waits per leader",
+  ]
+}
