@@ -75,6 +75,7 @@ pub data Swap { count: Headcount, rotation: Rotation }
 // The swaps worth asking for: one volunteer, two, and as many as it takes to balance the class.
 pub fn helpful_swaps(rotation: Rotation) -> List<Swap> {
   claim result.is_empty() == (rotation.circle.waiting_count() < 2)
+  claim result.is_empty() == (swaps_to_balance(rotation.circle) == 0)
   claim every swap in result {
     is_complete(swap.rotation)
       and total(swap.rotation.circle) == total(rotation.circle)
