@@ -12,13 +12,14 @@ who meets whom and who sits out.
   dancer's partners and rest.
 - **Run the class** from a full-screen timer that rings at each change.
 
-The class is kept in the address, so a link or a bookmark brings it back. There's no server.
+The class is kept in the address, so a link or a bookmark brings it back. There's no server,
+and the built site works from any folder of a static host.
 
 It's written in Stet, whose pages are experimental. It has only been tried in Chromium.
 
     stet run --watch    # serves it at http://127.0.0.1:8080 (needs Node 22.15 or later)
     stet prove          # proves the claims
-    stet test           # runs the tests
+    stet test           # runs the tests. With --scripts, it also tries the built site in Chromium
     stet release        # writes the site to site/dist
 
 ## Where the brief was open

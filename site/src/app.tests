@@ -12,6 +12,22 @@ test "the class is kept in the address" {
     == ["5", "12", "1:30"]
 }
 
+test "the page opens by its file's name too, and a change keeps the rest of the address" {
+  tab = open_tab("/index.html?from=newsletter")
+  tab.click("Followers: more")
+  expect tab.address()
+    == "/index.html?leaders=8&followers=12&minutes=30&seconds=180&step=2&from=newsletter"
+}
+
+test "Back leaves the class, and doesn't step through each change to it" {
+  tab = open_tab("/?step=3")
+  tab.visit("/?step=5")
+  tab.click("Leaders: more")
+  tab.click("Leaders: more")
+  tab.back()
+  expect tab.value("Leaders") == "8" and tab.value("Places to move") == "3"
+}
+
 test "a link with a number that can't be used still opens" {
   tab = open_tab(each("/?leaders=900", "/?step=0", "/?seconds=soon"))
   expect tab.value("Leaders") == "8" and tab.value("Places to move") == "2"
