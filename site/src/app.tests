@@ -1,4 +1,5 @@
 import test_tabs { css, open_tab }
+import ./rules/dancers { Role }
 
 with test_tabs
 
@@ -38,6 +39,40 @@ test "an empty class asks for dancers" {
   tab = open_tab("/?leaders=0&followers=0")
   expect tab.is_visible("The floor is empty. Add some leaders and followers to begin.")
   expect tab.is_disabled("Leaders: less")
+}
+
+// All that's said about a class, with its larger role called "mover" and its smaller "host".
+fn told(address: Str, mover: Role) -> List<Text> {
+  tab = open_tab(address)
+  tab.click("Next round")
+  parts =
+    ".caption, .instruction, .token.waiting, .finding :is(h2, p, li, dt, dd), .tile, #cards tr"
+  tab.texts(css(parts)).map(text => renamed(renamed(text, mover, "mover"), mover.other(), "host"))
+}
+
+fn renamed(text: Str, role: Role, name: Str) -> Text {
+  verb = if role == :leader { "lead" } else { "follow" }
+  var changed = text.replace(role.title, name).replace(role.name, name).replace(verb, name)
+  for digit in 1..=9 {
+    changed = changed.replace("{role.initial}{digit}", "{name} {digit}")
+  }
+
+  changed
+}
+
+test "spare leaders are told just what as many spare followers would be" {
+  set_time_limit(120s)
+
+  // A complete step, one with long waits, a trap, a lopsided class and a missing role.
+  (more, fewer, step) = each((11, 8, 2), (11, 8, 4), (12, 8, 3), (14, 4, 12), (3, 0, 1))
+  by_followers = told("/?leaders={fewer}&followers={more}&step={step}", :follower)
+  by_leaders = told("/?leaders={more}&followers={fewer}&step={step}", :leader)
+
+  // This heading is the brief's wording, whoever moves.
+  complete = "Complete: every mover meets every host"
+  expect by_leaders.size > 10
+  expect by_leaders
+    == by_followers.map(text => text.replace("Complete: every host meets every mover", complete))
 }
 
 test "the page fits a small phone, whatever the size of the class" {

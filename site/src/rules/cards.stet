@@ -8,10 +8,20 @@ part proofs/cards
 // A round without a partner is a wait.
 pub data Card { dancer: Dancer, partners: List<Dancer?> }
 
+// In how many of the first rounds a dancer has no partner.
+pub spec fn rounds_waited(rotation: Rotation, dancer: Dancer, rounds: Size) -> Int {
+  require rotation.circle.has(dancer)
+
+  range_list(0, rounds)
+    .count(round => 0 <= round < rounds and rotation.partner_of(dancer, round) is none)
+}
+
 pub fn card_of(rotation: Rotation, dancer: Dancer, rounds: Size) -> Card {
   require rotation.circle.has(dancer)
   claim result.dancer == dancer and result.partners.size == rounds
   claim every round in 0..rounds { result.partners[round] == rotation.partner_of(dancer, round) }
+  claim result.waits() == rounds_waited(rotation, dancer, rounds)
+  claim result.dances() == rounds - result.waits()
 
   Card { dancer, partners: List.filled_by(rounds, round => rotation.partner_of(dancer, round)) }
 }
@@ -51,6 +61,20 @@ pub proof fn waits_are_equal(rotation: Rotation, a: Dancer, b: Dancer) {
 
 // The fewest and the most times that any mover waits in the first rounds.
 pub fn wait_range(rotation: Rotation, rounds: Size) -> (Size, Size) {
+  spec larger = rotation.circle.movers()
+  spec count = rotation.circle.headcount(larger)
+  claim every index in 0..count {
+    result.0 <= rounds_waited(rotation, Dancer { role: larger, index }, rounds) <= result.1
+  }
+
+  claim any index in 0..count {
+    rounds_waited(rotation, Dancer { role: larger, index }, rounds) == result.0
+  }
+
+  claim any index in 0..count {
+    rounds_waited(rotation, Dancer { role: larger, index }, rounds) == result.1
+  }
+
   movers = rotation.circle.dancers(rotation.circle.movers())
   waits = movers.map(mover => card_of(rotation, mover, rounds).waits()).sorted()
   (waits[0], waits[waits.size - 1])

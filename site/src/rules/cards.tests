@@ -1,5 +1,5 @@
 import ./circle { Circle }
-import ./dancers { follower, leader }
+import ./dancers { Role, follower, leader }
 import ./walkthrough { partners_in, walk_through }
 
 const salsa = Circle { leaders: 8, followers: 11 }
@@ -27,7 +27,7 @@ test "a step that makes loops can leave a dancer waiting all evening" {
 
 test "a card matches the walk round the circle" (rotation: Rotation, rounds: u8) {
   history = walk_through(rotation, rounds % 70)
-  for dancer in rotation.circle.dancers(rotation.circle.movers()) {
+  for dancer in Role.all.flat_map(role => rotation.circle.dancers(role)) {
     expect card_of(rotation, dancer, rounds % 70).partners == partners_in(history, dancer)
   }
 }
@@ -35,6 +35,8 @@ test "a card matches the walk round the circle" (rotation: Rotation, rounds: u8)
 expect wait_range(Rotation { circle: salsa, step: 2 }, 10) == (2, 3)
 expect wait_range(Rotation { circle: salsa, step: 2 }, 22) == (6, 6)
 expect wait_range(Rotation { circle: salsa, step: 11 }, 10) == (0, 10)
+expect wait_range(Rotation { circle: Circle { leaders: 11, followers: 8 }, step: 2 }, 10) == (2, 3)
+expect wait_range(Rotation { circle: Circle { leaders: 3, followers: 0 }, step: 1 }, 10) == (10, 10)
 
 test "meetings match the walk round the circle" (rotation: Rotation, rounds: u8) {
   history = walk_through(rotation, max(rounds, rotation.circle.size()))

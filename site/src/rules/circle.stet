@@ -14,11 +14,17 @@ pub fn Circle.headcount(self, role: Role) -> Headcount {
 pub fn Circle.has(self, dancer: Dancer) -> Bool { 0 <= dancer.index < @headcount(dancer.role) }
 
 pub fn Circle.dancers(self, role: Role) -> List<Dancer> {
+  claim result.size == @headcount(role)
+  claim every index, dancer in result { dancer == Dancer { role, index } }
+
   List.filled_by(@headcount(role), index => Dancer { role, index })
 }
 
 // When the numbers are even either role could move, and by custom it's the followers.
 pub fn Circle.movers(self) -> Role {
+  claim @headcount(result) >= @headcount(result.other())
+  claim if @leaders == @followers { result == :follower }
+
   if @leaders > @followers { :leader } else { :follower }
 }
 
@@ -29,6 +35,16 @@ pub fn Circle.size(self) -> Headcount { max(@leaders, @followers) }
 pub fn Circle.couples(self) -> Headcount { min(@leaders, @followers) }
 
 pub fn Circle.waiting_count(self) -> Headcount { @size() - @couples() }
+
+// The other claims are written with these helpers, so this ties them to the two numbers entered.
+pub proof fn everyone_is_counted(circle: Circle, index: Int) {
+  claim circle.has(Dancer { role: :leader, index }) == (0 <= index < circle.leaders)
+  claim circle.has(Dancer { role: :follower, index }) == (0 <= index < circle.followers)
+  claim circle.size() == circle.headcount(circle.movers())
+  claim circle.couples() == circle.headcount(circle.hosts())
+  claim circle.waiting_count() == (circle.leaders - circle.followers).abs()
+  claim 2 * circle.couples() + circle.waiting_count() == circle.leaders + circle.followers
+}
 
 // The hosts are spaced as evenly as whole spots allow, which spreads the waiting spots too.
 pub fn Circle.home_of(self, host: Int) -> Spot {

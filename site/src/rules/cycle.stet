@@ -3,7 +3,7 @@
 // If the step and the circle's size share a factor, a mover only ever lands on spots that are a
 // multiple of it apart. The movers are then split into that many loops, which never mix.
 import ./dancers { Dancer, Headcount, follower, leader }
-import ./rotation { Rotation }
+import ./rotation { Rotation, one_partner_or_one_waiting_spot }
 
 part proofs/cycle
 

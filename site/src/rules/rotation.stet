@@ -46,6 +46,15 @@ pub fn Rotation.partner_of(self, dancer: Dancer, round: Size) -> Dancer? {
 
 // Who sits out, in the order of their numbers.
 pub fn Rotation.waiting_in(self, round: Size) -> List<Dancer> {
+  claim every dancer in result { @circle.has(dancer) and @partner_of(dancer, round) is none }
+  claim every role: Role {
+    every dancer in @circle.dancers(role) {
+      if @partner_of(dancer, round) is none { result.has(dancer) }
+    }
+  }
+
+  claim every at in 1..result.size { result[at - 1].index < result[at].index }
+
   @circle.dancers(@circle.movers()).filter(mover => @partner_of(mover, round) is none)
 }
 

@@ -16,6 +16,12 @@ test "half an hour is one round too short for the salsa class" {
   ]
 }
 
+test "with more leaders than followers, it's the leaders' waits that are counted" {
+  tab = open_tab("/?leaders=11&followers=8")
+  expect tab.texts(css("#time-finding :is(dt, dd)"))
+    == ["rounds", "10", "couples meet", "80 of 88", "waits per leader", "2–3"]
+}
+
 test "changing sooner fits the full cycle, and evens out the waiting" {
   tab = open_tab("/")
   tab.click("Change every 2:40")

@@ -80,7 +80,9 @@ proof fn mover_meets_host(rotation: Rotation, mover: Dancer, host: Dancer) {
   claim meet_within(rotation, host, mover, cycle_length(rotation))
 
   round = arrival(rotation, mover.index, rotation.circle.home_of(host.index))
-  prove rotation.partner_of(mover, round) == host and rotation.partner_of(host, round) == mover
+  prove rotation.partner_of(mover, round) == host
+  one_partner_or_one_waiting_spot(rotation, mover, round)
+  prove rotation.partner_of(host, round) == mover
 }
 
 proof fn one_loop_is_what_it_takes(rotation: Rotation) {
