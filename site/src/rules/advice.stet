@@ -19,16 +19,36 @@ pub fn longest_wait(rotation: Rotation) -> Int {
   card_of(rotation, mover, 2 * cycle_length(rotation)).longest_wait()
 }
 
+// No other complete step that the page accepts is nearer to `wanted`, or as near and shorter.
+pub spec fn is_nearest_complete(rotation: Rotation, wanted: Step) -> Bool {
+  is_complete(rotation) and every step: Step {
+    if step != rotation.step and is_complete(Rotation { ..rotation, step }) {
+      is_preferred(rotation.step, step, wanted)
+    }
+  }
+}
+
+spec fn is_preferred(step: Int, other: Int, wanted: Int) -> Bool {
+  (near, far) = ((step - wanted).abs(), (other - wanted).abs())
+  near < far or near == far and step < other
+}
+
 // The same circle with the nearest step that makes one loop. Of two as near, it takes the shorter.
 pub fn untangled(rotation: Rotation) -> Rotation {
   claim result.circle == rotation.circle
   claim is_complete(result) == (rotation.circle.couples() > 0)
   claim if is_complete(rotation) { result == rotation }
+  claim if is_complete(result) { is_nearest_complete(result, rotation.step) }
 
   if loop_count(rotation) == 1 { return rotation }
   var best = Rotation { ..rotation, step: 1 }
-  for step in 2..rotation.circle.size() {
-    invariant best.circle == rotation.circle and loop_count(best) == 1
+  for step in 2..=max_headcount {
+    invariant best.circle == rotation.circle and loop_count(best) == 1 and best.step < step
+    invariant every earlier in 1..step {
+      if earlier != best.step and loop_count(Rotation { ..rotation, step: earlier }) == 1 {
+        is_preferred(best.step, earlier, rotation.step)
+      }
+    }
 
     other = Rotation { ..rotation, step }
     is_nearer = (step - rotation.step).abs() < (best.step - rotation.step).abs()
@@ -82,6 +102,16 @@ pub fn helpful_swaps(rotation: Rotation) -> List<Swap> {
       and swap.rotation.circle.waiting_count() < rotation.circle.waiting_count()
   }
 
+  claim every swap in result { is_nearest_complete(swap.rotation, rotation.step) }
+
+  // It asks for just as many volunteers as change roles, and they come from the larger one.
+  claim every swap in result {
+    swap.rotation.circle.headcount(rotation.circle.movers()) == rotation.circle.size() - swap.count
+  }
+
+  // The last leaves nobody waiting, or one person if the class is odd.
+  claim if result.last() is some(swap) { swap.rotation.circle.waiting_count() < 2 }
+
   most = swaps_to_balance(rotation.circle)
   var swaps = List<Swap>()
   for count in 1..=most {
@@ -95,6 +125,14 @@ pub fn helpful_swaps(rotation: Rotation) -> List<Swap> {
 
 // An even class has no waiting to cut, but one swap widens its circle, which may undo a trap.
 pub fn swap_would_only_untangle(rotation: Rotation) -> Bool {
+  spec circle = rotation.circle
+  claim result
+    == (circle.leaders == circle.followers and not is_complete(rotation) and any other: Circle {
+      (other.leaders - circle.leaders).abs() == 1
+        and total(other) == total(circle)
+        and is_complete(Rotation { ..rotation, circle: other })
+    })
+
   size = rotation.circle.size()
   if rotation.circle.waiting_count() > 0 or is_complete(rotation) { return false }
   followers = Headcount.of(size + 1) else return false

@@ -31,6 +31,12 @@ test "a trap is explained loop by loop, and its button gets out of it" {
   expect finding(tab)[0] == "Complete: every leader meets every follower"
 }
 
+test "the way out of a trap is the nearest complete step, which may be a longer one" {
+  tab = open_tab("/?followers=20&step=16")
+  tab.click("Move 17 places instead")
+  expect tab.value("Places to move") == "17"
+}
+
 test "a whole lap leaves everyone with their first partner" {
   expect finding(open_tab("/?step=11")) == [
     "Trapped in 11 small loops",
