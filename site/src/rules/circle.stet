@@ -2,6 +2,8 @@
 // are its hosts, who keep their spots. A spot without a host is a waiting spot.
 import ./dancers { Dancer, Headcount, Role, max_headcount }
 
+part proofs/circle
+
 // Spots are counted from zero, clockwise from the top.
 pub type Spot = Int where 0 <= it < max_headcount
 
@@ -72,10 +74,42 @@ pub fn Circle.host_at(self, spot: Spot) -> Int? {
 }
 
 pub fn Circle.waiting_spots(self) -> List<Int> {
+  claim result == range_list(0, @size()).filter(spot => is_waiting_place(self, spot))
+
   var spots = List<Int>()
   for spot in 0..@size() {
     if @host_at(spot) is none { spots.push(spot) }
   }
 
   spots
+}
+
+// Whether walking this many places from the top, and on past it if need be, ends at a waiting spot.
+spec fn is_waiting_place(circle: Circle, place: Int) -> Bool {
+  circle.host_at(place.floor_mod(circle.size())) is none
+}
+
+// How many waiting spots there are in a stretch of the circle.
+spec fn waiting_spots_among(circle: Circle, from: Int, length: Int) -> Int {
+  range_list(from, from + length).count(place => is_waiting_place(circle, place))
+}
+
+// The waiting spots are spread around the circle: any two stretches of the same length have the
+// same number of them, give or take one. A whole lap has one for each dancer who's spare.
+pub proof fn waiting_spots_are_spread(circle: Circle, a: Spot, b: Spot, length: Headcount) {
+  claim waiting_spots_among(circle, a, length) - waiting_spots_among(circle, b, length) <= 1
+  claim waiting_spots_among(circle, a, circle.size()) == (circle.leaders - circle.followers).abs()
+
+  the_rest_are_waiting_spots(circle, a, length)
+  the_rest_are_waiting_spots(circle, b, length)
+  the_rest_are_waiting_spots(circle, a, circle.size())
+}
+
+// Two waiting spots are never side by side, unless there are too few couples to keep them apart.
+pub proof fn waiting_spots_are_kept_apart(circle: Circle, spot: Spot) {
+  require circle.waiting_count() <= circle.couples()
+  claim not (is_waiting_place(circle, spot) and is_waiting_place(circle, spot + 1))
+
+  each_place_has_a_host_or_waits(circle, spot)
+  each_place_has_a_host_or_waits(circle, spot + 1)
 }

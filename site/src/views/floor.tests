@@ -20,22 +20,27 @@ fn corners(tab: BrowserTab, selector: Str) -> List<(Int, Int)> {
 }
 
 test "the movers are drawn going clockwise, past hosts who stay" {
-  tab = open_tab("/?leaders=9&followers=12&step=5")
+  (class, tags) = each(
+    ("leaders=9&followers=12", ["L1", "L4", "L9", "F1", "F12"]),
+    ("leaders=12&followers=9", ["F1", "F4", "F9", "L1", "L12"]),
+  )
+  tab = open_tab("/?{class}&step=5")
   tab.set_reduced_motion(true)
-  expect ["L1", "L4", "L9", "F1", "F12"].map(tag => hour_of(tab, tag)) == [0, 4, 10, 0, 11]
+  expect tags.map(tag => hour_of(tab, tag)) == [0, 4, 10, 0, 11]
   tab.type("Round", "4")
-  expect ["L1", "L4", "L9", "F1", "F12"].map(tag => hour_of(tab, tag)) == [0, 4, 10, 3, 2]
+  expect tags.map(tag => hour_of(tab, tag)) == [0, 4, 10, 3, 2]
 }
 
 test "the waiting spots are drawn evenly round the circle, with who's in them" {
-  tab = open_tab("/?leaders=12&followers=9&step=1")
+  (class, initial) = each(("leaders=12&followers=9", "L"), ("leaders=9&followers=12", "F"))
+  tab = open_tab("/?{class}&step=1")
   expect tab.count(css(".stage .spot")) == 12 and tab.count(css(".stage .spot.waiting")) == 3
   for angle in [90, 210, 330] {
     expect tab.count(css(".stage .spot.waiting[transform='rotate({angle})']")) == 1
   }
 
   tab.click("Next round")
-  expect tab.texts(css(".stage .token.waiting")) == ["L3", "L7", "L11"]
+  expect tab.texts(css(".stage .token.waiting")) == ["{initial}3", "{initial}7", "{initial}11"]
 }
 
 test "each loop is drawn through its own spots" {
