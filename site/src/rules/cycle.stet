@@ -2,7 +2,7 @@
 //
 // If the step and the circle's size share a factor, a mover only ever lands on spots that are a
 // multiple of it apart. The movers are then split into that many loops, which never mix.
-import ./dancers { Dancer, Headcount, follower, leader }
+import ./dancers { Dancer, Headcount, Role, follower, leader }
 import ./rotation { Rotation, one_partner_or_one_waiting_spot }
 
 part proofs/cycle
@@ -61,6 +61,36 @@ pub proof fn a_cycle_brings_everyone_home(rotation: Rotation, mover: Dancer, rou
   if round < cycle_length(rotation) { visits_once(rotation, mover.index, 0, round) }
 }
 
+// From then on, each dancer's partners and waits come round again in the same order.
+pub proof fn later_rounds_repeat(rotation: Rotation, dancer: Dancer, round: Size, later: Size) {
+  require rotation.circle.has(dancer), later == round + cycle_length(rotation)
+  claim rotation.partner_of(dancer, later) == rotation.partner_of(dancer, round)
+
+  spots_repeat(rotation, dancer, round, later)
+  if rotation.partner_of(dancer, round) is some(partner) {
+    one_partner_or_one_waiting_spot(rotation, dancer, round)
+    spots_repeat(rotation, partner, round, later)
+    one_partner_or_one_waiting_spot(rotation, dancer, later)
+  }
+}
+
+// Nobody has the same partner twice within a cycle.
+pub proof fn no_couple_repeats_in_a_cycle(
+  rotation: Rotation,
+  dancer: Dancer,
+  early: Size,
+  late: Size,
+) {
+  require rotation.circle.has(dancer), early < late < cycle_length(rotation)
+  claim if rotation.partner_of(dancer, early) is some(partner) {
+    rotation.partner_of(dancer, late) != partner
+  }
+
+  partner = rotation.partner_of(dancer, early) else return
+  mover = if dancer.role == rotation.circle.movers() { dancer } else { partner }
+  visits_once(rotation, mover.index, early, late)
+}
+
 // Partners are always of the same loop, however long the class goes on.
 pub proof fn loops_never_mix(rotation: Rotation, dancer: Dancer, round: Size) {
   require rotation.circle.has(dancer)
@@ -96,7 +126,19 @@ pub spec fn only_round_at(rotation: Rotation, mover: Dancer, spot: Int) -> Int {
 // Movers and hosts who only ever dance among themselves. A loop may be all waiting spots.
 pub data Loop { key index: Int, movers: List<Dancer>, hosts: List<Dancer> }
 
+spec fn members(rotation: Rotation, role: Role, index: Int) -> [Dancer] {
+  rotation.circle.dancers(role)
+    .filter(dancer => rotation.circle.has(dancer) and loop_of(rotation, dancer) == index)
+}
+
 pub fn loops(rotation: Rotation) -> List<Loop> {
+  claim result.size == loop_count(rotation)
+  claim every index, group in result {
+    group.index == index
+      and group.movers == members(rotation, rotation.circle.movers(), index)
+      and group.hosts == members(rotation, rotation.circle.hosts(), index)
+  }
+
   circle = rotation.circle
   (movers, hosts) = (circle.dancers(circle.movers()), circle.dancers(circle.hosts()))
   List.filled_by(loop_count(rotation), index => Loop {
@@ -104,4 +146,18 @@ pub fn loops(rotation: Rotation) -> List<Loop> {
     movers: movers.filter(mover => loop_of(rotation, mover) == index),
     hosts: hosts.filter(host => loop_of(rotation, host) == index),
   })
+}
+
+// A mover dances with every host of their loop. So only one whose loop has no hosts never dances.
+pub proof fn a_whole_loop_meets(rotation: Rotation, mover: Dancer, host: Dancer) {
+  require rotation.circle.has(mover), mover.role == rotation.circle.movers()
+  require rotation.circle.has(host), host.role == rotation.circle.hosts()
+  require loop_of(rotation, mover) == loop_of(rotation, host)
+  claim meet_within(rotation, mover, host, cycle_length(rotation))
+  claim meet_within(rotation, host, mover, cycle_length(rotation))
+
+  round = arrival(rotation, mover.index, rotation.circle.home_of(host.index))
+  prove rotation.partner_of(mover, round) == host
+  one_partner_or_one_waiting_spot(rotation, mover, round)
+  prove rotation.partner_of(host, round) == mover
 }

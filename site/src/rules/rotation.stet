@@ -83,3 +83,18 @@ pub proof fn only_the_larger_role_waits(rotation: Rotation, dancer: Dancer, roun
   require rotation.circle.has(dancer), rotation.partner_of(dancer, round) is none
   claim rotation.circle.headcount(dancer.role) > rotation.circle.headcount(dancer.role.other())
 }
+
+// What the teacher calls out is what happens: at each change the larger role goes the step's number
+// of places clockwise, and the smaller stays put.
+pub proof fn the_larger_role_moves_by_the_step(
+  rotation: Rotation,
+  dancer: Dancer,
+  round: Size,
+  next: Size,
+) {
+  require rotation.circle.has(dancer), next == round + 1
+
+  spec places = if dancer.role == rotation.circle.movers() { rotation.step } else { 0 }
+  claim rotation.spot_of(dancer, next)
+    == (rotation.spot_of(dancer, round) + places) % rotation.circle.size()
+}

@@ -28,17 +28,20 @@ spec fn laps_and_steps(rotation: Rotation) -> (Int, Int) {
   (x, y)
 }
 
-// With one loop, this is the round of the cycle in which a mover from `start` is at `spot`.
+// The round of the cycle in which a mover from `start` is at another spot of the same loop.
 spec fn arrival(rotation: Rotation, start: Int, spot: Int) -> Int {
-  require loop_count(rotation) == 1
+  require start % loop_count(rotation) == spot % loop_count(rotation)
   require 0 <= start < rotation.circle.size(), 0 <= spot < rotation.circle.size()
-  claim 0 <= result < rotation.circle.size() and landing(rotation, start, result) == spot
+  claim 0 <= result < cycle_length(rotation) and landing(rotation, start, result) == spot
 
-  (size, step) = (rotation.circle.size(), rotation.step)
+  (size, step, loops) = (rotation.circle.size(), rotation.step, loop_count(rotation))
   (x, y) = laps_and_steps(rotation)
-  steps = (spot - start) * y
-  round = steps.floor_mod(size)
-  laps = -(spot - start) * x - steps.floor_div(size) * step
+  apart = spot / loops - start / loops
+  prove spot - start == apart * loops
+  steps = apart * y
+  round = steps.floor_mod(cycle_length(rotation))
+  prove cycle_length(rotation) * step == step / loops * size
+  laps = -apart * x - steps.floor_div(cycle_length(rotation)) * (step / loops)
   prove start + round * step == laps * size + spot
   proof division_is_unique(start + round * step, size, laps, spot)
   round
@@ -51,6 +54,23 @@ proof fn returns_after_a_cycle(rotation: Rotation, start: Int) {
   (size, step) = (rotation.circle.size(), rotation.step)
   laps = step / loop_count(rotation)
   prove cycle_length(rotation) * step == laps * size
+}
+
+proof fn spots_repeat(rotation: Rotation, dancer: Dancer, round: Size, later: Size) {
+  require rotation.circle.has(dancer), later == round + cycle_length(rotation)
+  claim rotation.spot_of(dancer, later) == rotation.spot_of(dancer, round)
+
+  (size, step, laps) = (rotation.circle.size(), rotation.step, rotation.step / loop_count(rotation))
+  prove cycle_length(rotation) * step == laps * size
+  prove later * step == round * step + laps * size
+  laps_change_nothing(dancer.index + round * step, laps, size)
+}
+
+proof fn laps_change_nothing(places: Int, laps: Int, size: Int) {
+  require places >= 0, laps >= 0, size > 0
+  claim (places + laps * size) % size == places % size
+
+  division_is_unique(places + laps * size, size, places / size + laps, places % size)
 }
 
 // If a mover came back early, a number between zero and the circle's size would be a multiple of
@@ -73,18 +93,6 @@ proof fn stays_in_loop(rotation: Rotation, dancer: Dancer, round: Size) {
   claim rotation.spot_of(dancer, round) % loop_count(rotation) == loop_of(rotation, dancer)
 }
 
-proof fn mover_meets_host(rotation: Rotation, mover: Dancer, host: Dancer) {
-  require loop_count(rotation) == 1, rotation.circle.has(mover), rotation.circle.has(host)
-  require mover.role == rotation.circle.movers(), host.role == rotation.circle.hosts()
-  claim meet_within(rotation, mover, host, cycle_length(rotation))
-  claim meet_within(rotation, host, mover, cycle_length(rotation))
-
-  round = arrival(rotation, mover.index, rotation.circle.home_of(host.index))
-  prove rotation.partner_of(mover, round) == host
-  one_partner_or_one_waiting_spot(rotation, mover, round)
-  prove rotation.partner_of(host, round) == mover
-}
-
 proof fn one_loop_is_what_it_takes(rotation: Rotation) {
   claim if rotation.circle.couples() > 0 { everyone_meets(rotation) == (loop_count(rotation) == 1) }
 
@@ -97,9 +105,9 @@ proof fn one_loop_is_what_it_takes(rotation: Rotation) {
       }
     } by {
       if circle.movers() == :leader {
-        mover_meets_host(rotation, leader(l), follower(f))
+        a_whole_loop_meets(rotation, leader(l), follower(f))
       } else {
-        mover_meets_host(rotation, follower(f), leader(l))
+        a_whole_loop_meets(rotation, follower(f), leader(l))
       }
     }
   } else {
