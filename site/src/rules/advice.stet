@@ -1,12 +1,36 @@
 // What a teacher could change: the step, or who dances which role.
 import ./cards { card_of }
 import ./circle { Circle }
-import ./cycle { cycle_length, is_complete, loop_count }
+import ./cycle { cycle_length, is_complete, loop_count, meet_within }
 import ./dancers { Dancer, Headcount, max_headcount }
 import ./rotation { Rotation, Step }
 
+part proofs/advice
+
+// How many different partners a dancer has in the first rounds.
+spec fn partners_met(rotation: Rotation, dancer: Dancer, rounds: Size) -> Int {
+  rotation.circle.dancers(dancer.role.other())
+    .count(other => rotation.circle.has(dancer) and meet_within(rotation, dancer, other, rounds))
+}
+
 // How many different couples dance in the first rounds. None repeats until the cycle is over.
 pub fn pairs_met(rotation: Rotation, rounds: Size) -> Int {
+  // Each couple has one host, so this counts each once.
+  spec hosts = rotation.circle.dancers(rotation.circle.hosts())
+  claim result == hosts.sum(host => partners_met(rotation, host, rounds))
+
+  // Nobody is told that there's time for everyone to meet, or that there isn't, unless it's so.
+  claim if rotation.circle.couples() > 0 {
+    (result == pairs_possible(rotation.circle))
+      == (is_complete(rotation) and rounds >= cycle_length(rotation))
+  }
+
+  prove every host in hosts {
+    partners_met(rotation, host, rounds) == min(rounds, cycle_length(rotation))
+  } by {
+    a_host_meets_one_a_round(rotation, host, rounds)
+  }
+
   min(rounds, cycle_length(rotation)) * rotation.circle.couples()
 }
 

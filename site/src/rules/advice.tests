@@ -1,4 +1,4 @@
-import ./walkthrough { walk_through }
+import ./walkthrough { partners_in, walk_through }
 
 fn class(leaders: Headcount, followers: Headcount, step: Step) -> Rotation {
   Rotation { circle: Circle { leaders, followers }, step }
@@ -13,6 +13,41 @@ test "the count of couples matches the walk round the circle" (rotation: Rotatio
   }
 
   expect pairs_met(rotation, rounds % 70) == couples.size
+}
+
+// The longest run of waits that any dancer has in three laps' worth of rounds.
+fn longest_wait_on_the_floor(rotation: Rotation) -> Int {
+  history = walk_through(rotation, 3 * rotation.circle.size())
+  var longest = 0
+  for dancer in rotation.circle.dancers(:leader) + rotation.circle.dancers(:follower) {
+    var run = 0
+    for partner in partners_in(history, dancer) {
+      run = if partner is none { run + 1 } else { 0 }
+      longest = max(longest, run)
+    }
+  }
+
+  longest
+}
+
+test "in every small class, the longest wait is that of whoever waits longest" {
+  for leaders in 1..=12 {
+    for followers in 1..=12 {
+      for step in 1..=13 {
+        rotation = class(leaders, followers, step)
+        if is_complete(rotation) {
+          expect longest_wait(rotation) == longest_wait_on_the_floor(rotation)
+        }
+      }
+    }
+  }
+}
+
+test "in a class of any size, the longest wait is that of whoever waits longest" (drawn: Rotation) {
+  rotation = untangled(drawn)
+  if is_complete(rotation) {
+    expect longest_wait(rotation) == longest_wait_on_the_floor(rotation)
+  }
 }
 
 expect longest_wait(class(8, 11, 2)) == 1

@@ -1,5 +1,5 @@
 // A dance card is one dancer's evening: who they're with in each round, and what that adds up to.
-import ./cycle { cycle_length, is_complete }
+import ./cycle { cycle_length, is_complete, meet_within }
 import ./dancers { Dancer }
 import ./rotation { Rotation }
 
@@ -31,13 +31,31 @@ pub fn Card.waits(self) -> Size { @partners.count(partner => partner is none) }
 pub fn Card.dances(self) -> Size { @partners.size - @waits() }
 
 // Each partner once, in the order that they're first met.
-pub fn Card.met(self) -> Set<Dancer> { Set.of(@partners.filter_map(partner => partner)) }
+pub fn Card.met(self) -> Set<Dancer> {
+  claim every dancer: Dancer { result.has(dancer) == @partners.has(dancer) }
+
+  Set.of(@partners.filter_map(partner => partner))
+}
+
+spec fn Card.waits_through(self, from: Int, to: Int) -> Bool {
+  0 <= from <= to <= @partners.size and every round in from..to { @partners[round] is none }
+}
 
 // The most rounds in a row without a partner.
 pub fn Card.longest_wait(self) -> Int {
+  claim any from in 0..=@partners.size { @waits_through(from, from + result) }
+  claim every from in 0..=@partners.size { not @waits_through(from, from + result + 1) }
+
   var longest = 0, run = 0
-  for partner in @partners {
+  spec var longest_from = 0
+  for round, partner in @partners {
+    invariant 0 <= run <= longest and @waits_through(round - run, round)
+    invariant run == round or @partners[round - run - 1] is not none
+    invariant @waits_through(longest_from, longest_from + longest)
+    invariant every from in 0..round - longest { not @waits_through(from, from + longest + 1) }
+
     run = if partner is none { run + 1 } else { 0 }
+    spec longest_from = if run > longest { round + 1 - run } else { longest_from }
     longest = max(longest, run)
   }
 
@@ -83,13 +101,62 @@ pub fn wait_range(rotation: Rotation, rounds: Size) -> (Size, Size) {
 // When a couple first dance, if they ever do, and how often they dance during the practice.
 pub data Meeting { first_round: Int?, times: Int }
 
+spec fn dances_together(rotation: Rotation, a: Dancer, b: Dancer, rounds: Size) -> Int {
+  require rotation.circle.has(a)
+
+  if rounds == 0 { return 0 }
+  dances_together(rotation, a, b, rounds - 1) + Int(rotation.partner_of(a, rounds - 1) == b)
+}
+
+// Whether `first` is the first round in which a couple dance, or is none and they don't in
+// `rounds`.
+spec fn is_first_meeting(
+  rotation: Rotation,
+  a: Dancer,
+  b: Dancer,
+  first: Int?,
+  rounds: Size,
+) -> Bool {
+  require rotation.circle.has(a)
+
+  match first {
+    some(round) => 0 <= round < rounds
+      and rotation.partner_of(a, round) == b
+      and not meet_within(rotation, a, b, round)
+    none => not meet_within(rotation, a, b, rounds)
+  }
+}
+
 // A dancer's meeting with each dancer of the other role, in the order of their numbers.
 pub fn meetings_of(rotation: Rotation, dancer: Dancer, rounds: Size) -> List<Meeting> {
   require rotation.circle.has(dancer)
+  claim result.size == rotation.circle.headcount(dancer.role.other())
+  claim every index, meeting in result {
+    other = Dancer { role: dancer.role.other(), index }
+    meeting.times == dances_together(rotation, dancer, other, rounds)
+  }
+
+  claim every index, meeting in result {
+    other = Dancer { role: dancer.role.other(), index }
+    is_first_meeting(
+      rotation,
+      dancer,
+      other,
+      meeting.first_round,
+      max(rounds, cycle_length(rotation)),
+    )
+  }
 
   others = rotation.circle.headcount(dancer.role.other())
   var meetings = List.filled(others, Meeting { first_round: none, times: 0 })
   for round in 0..max(rounds, cycle_length(rotation)) {
+    invariant meetings.size == others
+    invariant every index, meeting in meetings {
+      other = Dancer { role: dancer.role.other(), index }
+      meeting.times == dances_together(rotation, dancer, other, min(round, rounds))
+        and is_first_meeting(rotation, dancer, other, meeting.first_round, round)
+    }
+
     partner = rotation.partner_of(dancer, round) else continue
     edit meeting = meetings[partner.index]
     if meeting.first_round is none { meeting.first_round = round }
