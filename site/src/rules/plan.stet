@@ -17,6 +17,13 @@ pub data Plan { rotation: Rotation, timing: Timing }
 
 pub fn Setup.plan(self) -> Plan? {
   claim if result is some(plan) { plan.setup() == self } else { @leaders + @followers == 0 }
+  claim (result is none) == (@leaders + @followers == 0)
+  claim if result is some(plan) {
+    plan.rotation.circle.leaders == @leaders
+      and plan.rotation.circle.followers == @followers
+      and plan.rotation.step == @step
+      and plan.timing == Timing { practice_minutes: @minutes, partner_seconds: @seconds }
+  }
 
   if @leaders + @followers == 0 { return none }
   Plan {

@@ -11,6 +11,12 @@ pub fn Stopwatch.is_running(self) -> Bool { @started_ms is not none }
 
 // The device's clock may be set back while the watch runs.
 pub fn Stopwatch.elapsed_ms(self, now_ms: Int) -> Size {
+  claim if @started_ms is some(started) and started <= now_ms {
+    result - @banked_ms == now_ms - started
+  } else {
+    result == @banked_ms
+  }
+
   @banked_ms + max(now_ms - (@started_ms else now_ms), 0)
 }
 
@@ -37,6 +43,11 @@ pub fn Progress.is_finished(self) -> Bool { @seconds_left == 0 }
 pub fn progress(timing: Timing, elapsed_ms: Size) -> Progress {
   claim result.round < timing.rounds() and result.seconds_left <= timing.round_seconds()
   claim result.is_finished() == (elapsed_ms >= timing.rounds() * timing.round_seconds() * 1000)
+
+  // The countdown is the time until this round ends, rounded up to a second.
+  spec ms_left = (result.round + 1) * timing.round_seconds() * 1000 - elapsed_ms
+  claim result.seconds_left == max(ms_left, 0).ceil_div(1000)
+  claim if result.is_finished() { result.round == timing.rounds() - 1 }
 
   (seconds, length) = (elapsed_ms / 1000, timing.round_seconds())
   if seconds / length >= timing.rounds() {

@@ -15,23 +15,37 @@ pub data Timing { practice_minutes: PracticeMinutes, partner_seconds: PartnerSec
 pub fn Timing.practice_seconds(self) -> Size { @practice_minutes * 60 }
 
 // A practice that ends before the first change is one short round.
-pub fn Timing.round_seconds(self) -> PartnerSeconds { min(@partner_seconds, @practice_seconds()) }
+pub fn Timing.round_seconds(self) -> PartnerSeconds {
+  claim result == @partner_seconds or result == @practice_minutes * 60 < @partner_seconds
+
+  min(@partner_seconds, @practice_seconds())
+}
 
 // Only whole rounds count.
 pub fn Timing.rounds(self) -> Size {
   claim result >= 1
-  claim result * @round_seconds() <= @practice_seconds() < (result + 1) * @round_seconds()
+  claim result * @round_seconds() <= @practice_minutes * 60 < (result + 1) * @round_seconds()
 
   @practice_seconds() / @round_seconds()
 }
 
-pub fn Timing.spare_seconds(self) -> Size { @practice_seconds() % @round_seconds() }
+pub fn Timing.spare_seconds(self) -> Size {
+  claim @rounds() * @round_seconds() + result == @practice_minutes * 60
+
+  @practice_seconds() % @round_seconds()
+}
 
 // The same practice with a time per partner that fits this many rounds, if there's one.
 pub fn Timing.quickened_to_fit(self, rounds: Size) -> Timing? {
   require rounds >= 1
   claim if result is some(timing) {
     timing.rounds() >= rounds and timing.practice_minutes == @practice_minutes
+  }
+
+  // It hurries the class no more than it has to.
+  claim if result is some(timing) {
+    timing.partner_seconds % 5 == 0
+      and (timing.partner_seconds + 5) * rounds > @practice_minutes * 60
   }
 
   claim if result is none {
@@ -47,6 +61,10 @@ pub fn Timing.quickened_to_fit(self, rounds: Size) -> Timing? {
 pub fn Timing.lengthened_to_fit(self, rounds: u8) -> Timing? {
   claim if result is some(timing) {
     timing.rounds() >= rounds and timing.partner_seconds == @partner_seconds
+  }
+
+  claim if result is some(timing) {
+    (timing.practice_minutes - 1) * 60 < rounds * @partner_seconds <= timing.practice_minutes * 60
   }
 
   claim (result is none) == (rounds == 0 or @partner_seconds * rounds > max_practice_minutes * 60)
