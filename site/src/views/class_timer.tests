@@ -63,6 +63,35 @@ test "a stray Escape doesn't end a class that's under way" {
   expect board(tab) == []
 }
 
+test "leaving the page is questioned while a class is running or paused, and only then" {
+  (presses, is_asked): (List<Text>, Bool) = each(
+    ([], false),
+    (["Start"], true),
+    (["Start", "Pause"], true),
+    (["Start", "Skip ahead a round", "Skip ahead a round", "Skip ahead a round"], false),
+  )
+  tab = open_timer()
+  for button in presses {
+    tab.click(button)
+    wait(1s)
+  }
+
+  tab.reload()
+  expect tab.browser_messages() == if is_asked { ["Leave site?"] } else { [] }
+}
+
+test "the call to change is for five seconds, and not in the first round" {
+  tab = open_tab("/?leaders=11&followers=8&minutes=1&seconds=20")
+  tab.click("Run the class")
+  tab.click("Start")
+  wait(500ms)
+  expect board(tab)[2..] == ["L4, L8 and L11 sit out.", "Next: Leaders move 2 places clockwise."]
+  wait(24s)
+  expect board(tab)[2..] == ["Change partners!", "Leaders move 2 places clockwise."]
+  wait(1s)
+  expect board(tab)[2] == "L2, L6 and L9 sit out."
+}
+
 test "a class in which nobody can dance can't be run" {
   expect open_tab("/?leaders=0").is_disabled("Run the class")
 }
@@ -79,6 +108,9 @@ test "the bell rings once at each change and at the end, unless it's off"
     with Device = QuietDevice {} {
   tab = open_timer()
   tab.click("Start")
+
+  // A browser keeps the bell silent unless it was made ready during a press.
+  expect Device.prepare_bell.calls.size == 1
   wait(19s)
   expect Device.ring_bell.calls.size == 0
   wait(1m)
@@ -102,6 +134,18 @@ test "the screen is kept on only while the timer runs" with Device = QuietDevice
   tab.click("Resume")
   tab.click("Close the timer")
   tab.click("End it")
+  expect not is_kept_awake()
+}
+
+test "the screen is asked for again when the tab comes back, and let go at the end"
+    with Device = QuietDevice {} {
+  tab = open_timer()
+  tab.click("Start")
+  tab.hide()
+  asked = Device.keep_awake.calls.size
+  tab.show()
+  expect Device.keep_awake.calls.size == asked + 1 and is_kept_awake()
+  wait(61s)
   expect not is_kept_awake()
 }
 

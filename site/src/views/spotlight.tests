@@ -22,6 +22,19 @@ test "a mover's trail runs from their first spot to where they are" {
   expect tab.attribute(css(".trail"), "points") == "184.6,-0.0 -0.0,-184.6"
 }
 
+test "when the leaders move, it's a leader who waits and leaves a trail" {
+  tab = open_tab("/?leaders=11&followers=8")
+  tab.type("Spotlight", "L2")
+  tab.type("Round", "4")
+  expect tab.texts(css(".caption"))
+    == ["L2 sits out, has met 2 of 8 followers, and has waited twice."]
+  expect tab.texts(css(".token.met")) == ["F2", "F5"] and tab.count(css(".trail")) == 1
+  tab.type("Spotlight", "F1")
+  expect tab.texts(css(".caption"))
+    == ["F1 dances with L6, has met 4 of 11 leaders, and hasn't waited."]
+  expect tab.count(css(".trail")) == 0
+}
+
 test "the spotlight goes out when its dancer leaves" {
   tab = open_tab("/")
   tab.type("Spotlight", "L8")

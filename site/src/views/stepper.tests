@@ -11,6 +11,31 @@ test "a number that's too large is explained, and leaves the class as it was" {
   expect tab.value("Followers") == "12" and tab.count(role(:alert)) == 0
 }
 
+test "each field takes its limits, and refuses what's just past them" {
+  (label, too_low, low, high, too_high) = each(
+    ("Leaders", "-1", "0", "60", "61"),
+    ("Followers", "-1", "0", "60", "61"),
+    ("Practice time", "0", "1", "180", "181"),
+    ("Time per partner", "0:09", "0:10", "30:00", "30:01"),
+    ("Places to move", "0", "1", "60", "61"),
+  )
+  tab = open_tab("/?leaders=1&followers=2")
+  for (limit, past, button) in [(low, too_low, "less"), (high, too_high, "more")] {
+    tab.type(label, limit)
+    tab.press("enter")
+    expect tab.count(role(:alert)) == 0 and tab.is_disabled("{label}: {button}")
+    tab.type(label, past)
+    expect tab.texts(role(:alert)).join("").ends_with("from {low} to {high}. Still using {limit}.")
+  }
+}
+
+test "a number that's mistyped key by key doesn't leave one that it passed through" {
+  tab = open_tab("/")
+  for text in ["1", "10", "100"] { tab.type("Followers", text) }
+  tab.reload()
+  expect tab.value("Followers") == "11"
+}
+
 test "Escape gives up on a field that was left blank" {
   tab = open_tab("/")
   tab.type("Time per partner", "")
