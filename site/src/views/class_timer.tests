@@ -24,6 +24,7 @@ test "the timer waits to be started, calls each change and then ends" {
   wait(25s)
   expect board(tab)
     == ["Round 3 of 3", "0:14", "F4, F7 and F11 sit out.", "This is the last round."]
+  expect tab.texts(css(".room .token.waiting")) == ["F4", "F7", "F11"]
   wait(1m)
   expect board(tab) == ["Round 3 of 3", "0:00", "That's the last dance!", "Thank your partner."]
   tab.click("Start over")
@@ -61,6 +62,16 @@ test "a stray Escape doesn't end a class that's under way" {
   expect board(tab)[1] == "0:20"
   tab.press("escape")
   expect board(tab) == []
+}
+
+test "a stray Escape doesn't end a class that's paused" {
+  tab = open_timer()
+  tab.click("Start")
+  wait(2500ms)
+  tab.click("Pause")
+  tab.press("escape")
+  tab.click("Keep going")
+  expect board(tab)[1] == "0:18" and tab.is_visible("Resume")
 }
 
 test "leaving the page is questioned while a class is running or paused, and only then" {

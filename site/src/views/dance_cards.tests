@@ -27,6 +27,14 @@ test "over the full cycle, every follower has met everyone and waited equally" {
   }
 }
 
+test "spare leaders' cards come first, and a trap's full cycle is just one time round a loop" {
+  tab = open_tab("/?leaders=12&followers=8&step=3")
+  tab.click("Full cycle, 4 rounds")
+  expect figures(tab, 1) == ["L1", "4 of 8", "4", "0", "0:00", "0"]
+  expect order(tab, 1) == "F1 F3 F5 F7"
+  expect figures(tab, 3) == ["L3", "0 of 8", "0", "4", "12:00", "4"]
+}
+
 test "a leader's card counts a partner once, however often they dance" {
   tab = open_tab("/?leaders=2&followers=3&step=1&minutes=15")
   tab.click("Leaders (2)")

@@ -15,6 +15,15 @@ test "stepping through the rounds says when each is and who sits out" {
   expect tab.is_disabled("Next round")
 }
 
+test "the rounds go on to the end of the practice or of the cycle, whichever is later" {
+  (class, last_round) = each(
+    ("leaders=14&followers=4&step=1", "14"),
+    ("leaders=4&followers=24&step=2", "12"),
+    ("leaders=4&followers=14&step=2", "10"),
+  )
+  expect open_tab("/?{class}").attribute("Round", "max") == last_round
+}
+
 test "playing runs to the last round and stops, and then starts from the first" {
   tab = open_tab("/")
   tab.click("Play")

@@ -15,6 +15,13 @@ test "a complete step says how long its cycle is and how the waiting is shared" 
       + " Over that cycle every leader waits once, and no follower waits."
 }
 
+test "an even class never waits, and a lone couple needn't move" {
+  expect finding(open_tab("/?leaders=3&followers=3"))[1]
+    == "Moving 2 places takes each follower to all 3 spots in 3 rounds. Nobody ever waits."
+  expect finding(open_tab("/?leaders=1&followers=1"))[1]
+    == "There's only one couple, so nobody has to move. Nobody ever waits."
+}
+
 test "a trap is explained loop by loop, and its button gets out of it" {
   tab = open_tab("/?followers=12&step=3")
   expect finding(tab) == [
@@ -29,6 +36,16 @@ test "a trap is explained loop by loop, and its button gets out of it" {
   tab.click("Move 1 place instead")
   expect tab.value("Places to move") == "1"
   expect finding(tab)[0] == "Complete: every leader meets every follower"
+}
+
+test "those whom several loops leave without a dance are named together, in order" {
+  expect finding(open_tab("/?leaders=8&followers=2&step=4"))[2..] == [
+    "L1 and L5: only with F1 and F2",
+    "L2 and L6: only waiting spots",
+    "L3 and L7: only waiting spots",
+    "L4 and L8: only waiting spots",
+    "L2, L3, L4, L6, L7 and L8 would never get a dance.",
+  ]
 }
 
 test "the way out of a trap is the nearest complete step, which may be a longer one" {

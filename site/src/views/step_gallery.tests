@@ -3,9 +3,10 @@ import test_tabs { css, open_tab }
 with test_tabs
 
 test "each step round six spots is labeled, and pressing one chooses it" {
-  tab = open_tab("/?leaders=6&followers=6&step=1")
+  tab = open_tab(each("/?leaders=6&followers=6&step=1", "/?leaders=6&followers=5&step=1"))
   expect tab.texts(css(".tile .verdict"))
     == ["complete", "2 loops", "3 loops", "2 loops", "complete"]
+  expect tab.texts(css(".tile.trapped b")) == ["2 places", "3 places", "4 places"]
   expect tab.count(css(".tile:nth-child(3) polyline")) == 3
   tab.click("4 places 2 loops")
   expect tab.value("Places to move") == "4"

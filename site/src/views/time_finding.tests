@@ -43,6 +43,17 @@ test "a longer practice fits it too, even over a half-typed time" {
   expect finding(tab)[0] == "There's time for everyone to meet, by round 11"
 }
 
+test "a fix is offered only if it's within the limits" {
+  (timing, fixes): (Text, List<Text>) = each(
+    ("minutes=10&seconds=180", ["Change every 0:10", "Practice for 180 minutes"]),
+    ("minutes=9&seconds=180", ["Practice for 180 minutes"]),
+    ("minutes=10&seconds=181", ["Change every 0:10"]),
+    ("minutes=9&seconds=181", []),
+  )
+  tab = open_tab("/?leaders=60&followers=1&step=1&{timing}")
+  expect tab.texts(css("#time-finding button")) == fixes
+}
+
 test "a trapped class isn't told to practice for longer" {
   expect finding(open_tab("/?followers=12&step=3&minutes=9")) == [
     "More time won't make everyone meet",
