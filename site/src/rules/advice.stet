@@ -19,7 +19,7 @@ pub fn pairs_met(rotation: Rotation, rounds: Size) -> Int {
   spec hosts = rotation.circle.dancers(rotation.circle.hosts())
   claim result == hosts.sum(host => partners_met(rotation, host, rounds))
 
-  // Nobody is told that there's time for everyone to meet, or that there isn't, unless it's so.
+  // Everyone has met once the cycle of a complete step is over, and no sooner.
   claim if rotation.circle.couples() > 0 {
     (result == pairs_possible(rotation.circle))
       == (is_complete(rotation) and rounds >= cycle_length(rotation))

@@ -47,15 +47,11 @@ pub fn Card.longest_wait(self) -> Int {
   claim every from in 0..=@partners.size { not @waits_through(from, from + result + 1) }
 
   var longest = 0, run = 0
-  spec var longest_from = 0
   for round, partner in @partners {
     invariant 0 <= run <= longest and @waits_through(round - run, round)
     invariant run == round or @partners[round - run - 1] is not none
-    invariant @waits_through(longest_from, longest_from + longest)
-    invariant every from in 0..round - longest { not @waits_through(from, from + longest + 1) }
 
     run = if partner is none { run + 1 } else { 0 }
-    spec longest_from = if run > longest { round + 1 - run } else { longest_from }
     longest = max(longest, run)
   }
 
@@ -150,7 +146,6 @@ pub fn meetings_of(rotation: Rotation, dancer: Dancer, rounds: Size) -> List<Mee
   others = rotation.circle.headcount(dancer.role.other())
   var meetings = List.filled(others, Meeting { first_round: none, times: 0 })
   for round in 0..max(rounds, cycle_length(rotation)) {
-    invariant meetings.size == others
     invariant every index, meeting in meetings {
       other = Dancer { role: dancer.role.other(), index }
       meeting.times == dances_together(rotation, dancer, other, min(round, rounds))

@@ -100,16 +100,13 @@ pub proof fn waiting_spots_are_spread(circle: Circle, a: Spot, b: Spot, length: 
   claim waiting_spots_among(circle, a, length) - waiting_spots_among(circle, b, length) <= 1
   claim waiting_spots_among(circle, a, circle.size()) == (circle.leaders - circle.followers).abs()
 
+  // Each stretch has its share of the hosts, rounded up or down, and the rest are waiting spots.
   the_rest_are_waiting_spots(circle, a, length)
   the_rest_are_waiting_spots(circle, b, length)
-  the_rest_are_waiting_spots(circle, a, circle.size())
 }
 
 // Two waiting spots are never side by side, unless there are too few couples to keep them apart.
 pub proof fn waiting_spots_are_kept_apart(circle: Circle, spot: Spot) {
   require circle.waiting_count() <= circle.couples()
   claim not (is_waiting_place(circle, spot) and is_waiting_place(circle, spot + 1))
-
-  each_place_has_a_host_or_waits(circle, spot)
-  each_place_has_a_host_or_waits(circle, spot + 1)
 }

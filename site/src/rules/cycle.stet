@@ -68,9 +68,7 @@ pub proof fn later_rounds_repeat(rotation: Rotation, dancer: Dancer, round: Size
 
   spots_repeat(rotation, dancer, round, later)
   if rotation.partner_of(dancer, round) is some(partner) {
-    one_partner_or_one_waiting_spot(rotation, dancer, round)
     spots_repeat(rotation, partner, round, later)
-    one_partner_or_one_waiting_spot(rotation, dancer, later)
   }
 }
 
@@ -159,5 +157,4 @@ pub proof fn a_whole_loop_meets(rotation: Rotation, mover: Dancer, host: Dancer)
   round = arrival(rotation, mover.index, rotation.circle.home_of(host.index))
   prove rotation.partner_of(mover, round) == host
   one_partner_or_one_waiting_spot(rotation, mover, round)
-  prove rotation.partner_of(host, round) == mover
 }

@@ -11,12 +11,6 @@ pub fn Stopwatch.is_running(self) -> Bool { @started_ms is not none }
 
 // The device's clock may be set back while the watch runs.
 pub fn Stopwatch.elapsed_ms(self, now_ms: Int) -> Size {
-  claim if @started_ms is some(started) and started <= now_ms {
-    result - @banked_ms == now_ms - started
-  } else {
-    result == @banked_ms
-  }
-
   @banked_ms + max(now_ms - (@started_ms else now_ms), 0)
 }
 
@@ -33,6 +27,14 @@ pub fn Stopwatch.set(edit self, elapsed_ms: Size, now_ms: Int) {
 
   @banked_ms = elapsed_ms
   if @is_running() { @started_ms = now_ms }
+}
+
+// A running watch keeps pace with the clock, and a paused one stands still.
+pub proof fn keeps_time(watch: Stopwatch, early_ms: Int, late_ms: Int) {
+  require (watch.started_ms else early_ms) <= early_ms <= late_ms
+  claim if watch.elapsed_ms(early_ms) returns early and watch.elapsed_ms(late_ms) returns late {
+    late - early == if watch.is_running() { late_ms - early_ms } else { 0 }
+  }
 }
 
 // A finished class stays on its last round, with no time left.

@@ -23,6 +23,8 @@ proof fn each_place_has_a_host_or_waits(circle: Circle, place: Int) {
     == if is_waiting_place(circle, place) { 0 } else { 1 }
 
   (laps, spot) = (place / circle.size(), place % circle.size())
+
+  // Both counts come down to those of the first lap, which `host_at` compares.
   laps_repeat(circle, laps, spot)
   laps_repeat(circle, laps, spot + 1)
 }

@@ -62,15 +62,12 @@ proof fn spots_repeat(rotation: Rotation, dancer: Dancer, round: Size, later: Si
 
   (size, step, laps) = (rotation.circle.size(), rotation.step, rotation.step / loop_count(rotation))
   prove cycle_length(rotation) * step == laps * size
-  prove later * step == round * step + laps * size
   laps_change_nothing(dancer.index + round * step, laps, size)
 }
 
 proof fn laps_change_nothing(places: Int, laps: Int, size: Int) {
   require places >= 0, laps >= 0, size > 0
   claim (places + laps * size) % size == places % size
-
-  division_is_unique(places + laps * size, size, places / size + laps, places % size)
 }
 
 // If a mover came back early, a number between zero and the circle's size would be a multiple of
