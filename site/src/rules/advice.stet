@@ -15,6 +15,8 @@ spec fn partners_met(rotation: Rotation, dancer: Dancer, rounds: Size) -> Int {
 
 // How many different couples dance in the first rounds. None repeats until the cycle is over.
 pub fn pairs_met(rotation: Rotation, rounds: Size) -> Int {
+  claim never panics
+
   // Each couple has one host, so this counts each once.
   spec hosts = rotation.circle.dancers(rotation.circle.hosts())
   claim result == hosts.sum(host => partners_met(rotation, host, rounds))
@@ -39,6 +41,8 @@ pub fn pairs_possible(circle: Circle) -> Int { circle.leaders * circle.followers
 // The most rounds in a row that anyone waits with a complete step. All the movers walk the same
 // path, so one will do, and two cycles catch a wait that runs from one cycle into the next.
 pub fn longest_wait(rotation: Rotation) -> Int {
+  claim never panics
+
   mover = Dancer { role: rotation.circle.movers(), index: 0 }
   card_of(rotation, mover, 2 * cycle_length(rotation)).longest_wait()
 }
@@ -59,6 +63,7 @@ spec fn is_preferred(step: Int, other: Int, wanted: Int) -> Bool {
 
 // The same circle with the nearest step that makes one loop. Of two as near, it takes the shorter.
 pub fn untangled(rotation: Rotation) -> Rotation {
+  claim never panics
   claim result.circle == rotation.circle
   claim is_complete(result) == (rotation.circle.couples() > 0)
   claim if is_complete(rotation) { result == rotation }
@@ -118,6 +123,7 @@ pub data Swap { count: Headcount, rotation: Rotation }
 
 // The swaps worth asking for: one volunteer, two, and as many as it takes to balance the class.
 pub fn helpful_swaps(rotation: Rotation) -> List<Swap> {
+  claim never panics
   claim result.is_empty() == (rotation.circle.waiting_count() < 2)
   claim result.is_empty() == (swaps_to_balance(rotation.circle) == 0)
   claim every swap in result {
@@ -149,6 +155,7 @@ pub fn helpful_swaps(rotation: Rotation) -> List<Swap> {
 
 // An even class has no waiting to cut, but one swap widens its circle, which may undo a trap.
 pub fn swap_would_only_untangle(rotation: Rotation) -> Bool {
+  claim never panics
   spec circle = rotation.circle
   claim result
     == (circle.leaders == circle.followers and not is_complete(rotation) and any other: Circle {

@@ -18,6 +18,7 @@ pub spec fn rounds_waited(rotation: Rotation, dancer: Dancer, rounds: Size) -> I
 
 pub fn card_of(rotation: Rotation, dancer: Dancer, rounds: Size) -> Card {
   require rotation.circle.has(dancer)
+  claim never panics
   claim result.dancer == dancer and result.partners.size == rounds
   claim every round in 0..rounds { result.partners[round] == rotation.partner_of(dancer, round) }
   claim result.waits() == rounds_waited(rotation, dancer, rounds)
@@ -32,6 +33,7 @@ pub fn Card.dances(self) -> Size { @partners.size - @waits() }
 
 // Each partner once, in the order that they're first met.
 pub fn Card.met(self) -> Set<Dancer> {
+  claim never panics
   claim every dancer: Dancer { result.has(dancer) == @partners.has(dancer) }
 
   Set.of(@partners.filter_map(partner => partner))
@@ -43,6 +45,7 @@ spec fn Card.waits_through(self, from: Int, to: Int) -> Bool {
 
 // The most rounds in a row without a partner.
 pub fn Card.longest_wait(self) -> Int {
+  claim never panics
   claim any from in 0..=@partners.size { @waits_through(from, from + result) }
   claim every from in 0..=@partners.size { not @waits_through(from, from + result + 1) }
 
@@ -75,6 +78,7 @@ pub proof fn waits_are_equal(rotation: Rotation, a: Dancer, b: Dancer) {
 
 // The fewest and the most times that any mover waits in the first rounds.
 pub fn wait_range(rotation: Rotation, rounds: Size) -> (Size, Size) {
+  claim never panics
   spec larger = rotation.circle.movers()
   spec count = rotation.circle.headcount(larger)
   claim every index in 0..count {
@@ -126,6 +130,7 @@ spec fn is_first_meeting(
 // A dancer's meeting with each dancer of the other role, in the order of their numbers.
 pub fn meetings_of(rotation: Rotation, dancer: Dancer, rounds: Size) -> List<Meeting> {
   require rotation.circle.has(dancer)
+  claim never panics
   claim result.size == rotation.circle.headcount(dancer.role.other())
   claim every index, meeting in result {
     other = Dancer { role: dancer.role.other(), index }

@@ -44,6 +44,7 @@ pub spec fn everyone_meets(rotation: Rotation) -> Bool {
 // A step is complete if every leader meets every follower over its cycle. In a class that lacks a
 // role nobody dances at all, and no step deserves the name.
 pub fn is_complete(rotation: Rotation) -> Bool {
+  claim never panics
   claim result == (rotation.circle.couples() > 0 and everyone_meets(rotation))
 
   proof one_loop_is_what_it_takes(rotation)
@@ -130,6 +131,7 @@ spec fn members(rotation: Rotation, role: Role, index: Int) -> [Dancer] {
 }
 
 pub fn loops(rotation: Rotation) -> List<Loop> {
+  claim never panics
   claim result.size == loop_count(rotation)
   claim every index, group in result {
     group.index == index

@@ -16,6 +16,7 @@ pub data Setup {
 pub data Plan { rotation: Rotation, timing: Timing }
 
 pub fn Setup.plan(self) -> Plan? {
+  claim never panics
   claim if result is some(plan) { plan.setup() == self } else { @leaders + @followers == 0 }
   claim (result is none) == (@leaders + @followers == 0)
   claim if result is some(plan) {

@@ -46,6 +46,7 @@ pub fn Rotation.partner_of(self, dancer: Dancer, round: Size) -> Dancer? {
 
 // Who sits out, in the order of their numbers.
 pub fn Rotation.waiting_in(self, round: Size) -> List<Dancer> {
+  claim never panics
   claim every dancer in result { @circle.has(dancer) and @partner_of(dancer, round) is none }
   claim every role: Role {
     every dancer in @circle.dancers(role) {

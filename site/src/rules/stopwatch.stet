@@ -43,6 +43,7 @@ pub data Progress { round: Size, seconds_left: Size }
 pub fn Progress.is_finished(self) -> Bool { @seconds_left == 0 }
 
 pub fn progress(timing: Timing, elapsed_ms: Size) -> Progress {
+  claim never panics
   claim result.round < timing.rounds() and result.seconds_left <= timing.round_seconds()
   claim result.is_finished() == (elapsed_ms >= timing.rounds() * timing.round_seconds() * 1000)
 

@@ -23,6 +23,7 @@ pub fn Timing.round_seconds(self) -> PartnerSeconds {
 
 // Only whole rounds count.
 pub fn Timing.rounds(self) -> Size {
+  claim never panics
   claim result >= 1
   claim result * @round_seconds() <= @practice_minutes * 60 < (result + 1) * @round_seconds()
 
@@ -30,6 +31,7 @@ pub fn Timing.rounds(self) -> Size {
 }
 
 pub fn Timing.spare_seconds(self) -> Size {
+  claim never panics
   claim @rounds() * @round_seconds() + result == @practice_minutes * 60
 
   @practice_seconds() % @round_seconds()
@@ -38,6 +40,7 @@ pub fn Timing.spare_seconds(self) -> Size {
 // The same practice with a time per partner that fits this many rounds, if there's one.
 pub fn Timing.quickened_to_fit(self, rounds: Size) -> Timing? {
   require rounds >= 1
+  claim never panics
   claim if result is some(timing) {
     timing.rounds() >= rounds and timing.practice_minutes == @practice_minutes
   }
@@ -59,6 +62,7 @@ pub fn Timing.quickened_to_fit(self, rounds: Size) -> Timing? {
 
 // The same time per partner in the shortest practice that fits this many rounds, if there's one.
 pub fn Timing.lengthened_to_fit(self, rounds: u8) -> Timing? {
+  claim never panics
   claim if result is some(timing) {
     timing.rounds() >= rounds and timing.partner_seconds == @partner_seconds
   }

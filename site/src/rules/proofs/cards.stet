@@ -24,6 +24,13 @@ proof fn one_wait_for_each_spot(rotation: Rotation, mover: Dancer, limit: Int) {
   if limit == 0 { return }
   spot = limit - 1
   one_wait_for_each_spot(rotation, mover, spot)
+
+  // The new spot adds a host or a wait, and never both.
+  is_waiting = rotation.circle.host_at(spot) is none
+  prove rotation.circle.hosts_before(limit) - rotation.circle.hosts_before(spot)
+    == Int(not is_waiting)
+  prove is_wait_below(rotation, mover, cycle.only_round_at(rotation, mover, spot), limit)
+    == is_waiting
   count_differs_at(
     range_list(0, rotation.circle.size()),
     cycle.only_round_at(rotation, mover, spot),
