@@ -26,17 +26,21 @@ It's written in Stet, whose pages are experimental. It has only been tried in Ch
 
 - **Equal waiting is promised only for a complete step.** It can't hold for every step: with 8
   leaders, 12 followers and a step of 3, four followers never leave the waiting spots. The page
-  allows such a step, calls it a trap and names whoever would never dance.
+  allows such a step, calls it a trap and names whoever would never dance (or the first eight,
+  if there are ten or more).
 - **The larger role moves,** clockwise, and the smaller one stays put, so the waiting spots stay
   put too. When the roles are even, the followers move. A waiting spot counts as a place.
 - **Only whole rounds count,** and a change takes no time. A practice that's shorter than the time
   per partner is one short round.
 - **A swap helps** if it leaves fewer people waiting in each round. If the smaller circle would turn
   the step into a trap, the swap comes with the nearest step that's complete.
+- **The nearest complete step** is the nearest number from 1 to 60, and the shorter of two that are
+  as near. So a step of more than a lap may be offered another: 24 places round 12 spots gets 23.
 - **A class that lacks a role** has no complete step, since nobody dances.
 - **The limits** are 60 dancers in each role, 60 places, 180 minutes, and 0:10 to 30:00 per partner.
   A number in a link that's outside them is replaced by its default.
-- **The timer** isn't saved, so it asks before it's closed or the page is left.
+- **The timer** isn't saved, so while a class is running or paused, it asks before it's closed or
+  the page is left.
 
 ## The rules, and what's proved
 
@@ -48,19 +52,47 @@ step that the page accepts. The first three are the brief's.
 | In every round, each dancer has exactly one partner or one waiting spot. Partners have different roles, are each other's partner and have their spot to themselves. So does someone who waits. | rotation.stet |
 | A step is called complete if, and only if, both roles are there and every leader meets every follower within its cycle. The cycle ends when the movers are first back where they began. | cycle.stet |
 | Over the cycle of a complete step, dancers in the same role wait equally often: once for each waiting spot in the larger role, and never in the smaller. | cards.stet |
-| Nobody ever dances with someone from another loop. | cycle.stet |
-| The step that's offered as a way out of a trap is complete. | advice.stet |
-| Swaps are offered just when some other split of the same dancers has fewer people waiting. Each one keeps everyone in the class, cuts the waiting and has a complete step. | advice.stet |
-| The rounds that are counted fit in the practice, and one more wouldn't. A time that's suggested for some number of rounds fits at least that many. | timing.stet |
+| The waiting spots are spread around the circle. There's one for each spare dancer, and any two stretches of the same length have as many, give or take one. No two are side by side unless they outnumber the couples. | circle.stet |
+| At each change the larger role, or the followers in an even class, goes on by the step's number of places, and the other role stays put. | circle.stet, rotation.stet |
+| Those who are listed as sitting out are just those who have no partner, and they're always of the larger role. | rotation.stet |
+| Nobody has the same partner twice in a cycle, and later rounds repeat it. | cycle.stet |
+| Each loop lists just its own dancers. Its leaders and followers all meet, and nobody ever dances with someone from another loop. | cycle.stet |
+| A dance card has the dancer's partner in each round. Its dances, waits, partners met and waits in a row are those of these rounds. | cards.stet |
+| The range of waits runs from the fewest to the most that any dancer of the moving role has. | cards.stet |
+| The grid has the first round in which each couple dance, and how often they do in the practice. It has no round only for a couple who don't meet in a whole cycle. | cards.stet |
+| The count of couples who meet counts each once. In a class with both roles, it reaches every possible couple just when the cycle of a complete step is over. | advice.stet |
+| The step that's offered as a way out of a trap, or with a swap, is the nearest complete one. | advice.stet |
+| Swaps are offered just when some other split of the same dancers has fewer people waiting. Each one keeps everyone in the class, cuts the waiting and says how many change roles. The last leaves at most one person waiting. | advice.stet |
+| An even class is told that one swap would break its loops just when that's so, within the limit of 60. | advice.stet |
+| The rounds that are counted fit in the practice, one more wouldn't, and the rest is the time to spare. | timing.stet |
+| A time that's suggested for some number of rounds fits at least that many. They wouldn't all fit whole in a minute less of practice, or with five seconds more per partner. | timing.stet |
+| The timer keeps pace with the clock while it runs, and stands still while it's paused. Its countdown is the time left in the round, rounded up to a second. | stopwatch.stet |
+| The class that's worked out has the five numbers that it was given, and only an empty one is refused. | plan.stet |
+
+The functions that work out these figures are also proved never to panic, apart from the
+stopwatch's own sums, which a clock that's wrong by millions of years could overflow.
+
+**The proofs stop where the views begin.** They say what each function answers, and not that a view
+asks it about the right dancer or round, or prints the answer in the right place. Nor do they cover
+what a browser does.
+
+## What's checked as it runs
+
+That a view passes the rules only what they accept, such as a dancer who's in the class or a number
+that's within its limits. A slip there would panic, and not give a wrong answer.
 
 ## What's only tested
 
-- That the waiting spots are spread evenly, which is tried for every size of circle and number of
-  waiting spots.
-- The other figures and lists: the count of couples, the grid of meetings, who's in each loop,
-  partners met and waits in a row. The first three are compared with a plain model that walks the
-  dancers round one place at a time, and the others with answers that were worked out by hand.
-- Everything that's drawn or said, the fields and the timer's controls. Page tests read these back.
+- Everything that's drawn or said, including which finding and which buttons are shown, the fields
+  and their limits, and the timer's controls. Page tests read these back, and one holds a class with
+  spare leaders to what its mirror image is told.
+- The most waits in a row for a whole class, which the step's finding and the gallery show. It's
+  compared with a plain model that walks the dancers round one place at a time, for every complete
+  step up to 13 with up to 12 in each role, and for generated classes. Partners, loops, the grid and
+  the count of couples are compared with that model too.
+- Reading and writing times such as "2:30", and keeping the class in the address.
+- That the site works from any folder. test/any_folder.mjs serves the built site at five addresses,
+  such as /dance/ and /index.html, and opens, changes and reloads a class at each in Chromium.
 - When the bell rings and when the screen is kept on, against a fake device. No test listens to the
   sound or checks that a real screen stays awake, and a browser may ring late in a hidden tab.
 
