@@ -36,7 +36,11 @@ pub fn pairs_met(rotation: Rotation, rounds: Size) -> Int {
   min(rounds, cycle_length(rotation)) * rotation.circle.couples()
 }
 
-pub fn pairs_possible(circle: Circle) -> Int { circle.leaders * circle.followers }
+pub fn pairs_possible(circle: Circle) -> Int {
+  claim never panics
+
+  circle.leaders * circle.followers
+}
 
 // The most rounds in a row that anyone waits with a complete step. All the movers walk the same
 // path, so one will do, and two cycles catch a wait that runs from one cycle into the next.

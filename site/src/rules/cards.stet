@@ -29,7 +29,11 @@ pub fn card_of(rotation: Rotation, dancer: Dancer, rounds: Size) -> Card {
 
 pub fn Card.waits(self) -> Size { @partners.count(partner => partner is none) }
 
-pub fn Card.dances(self) -> Size { @partners.size - @waits() }
+pub fn Card.dances(self) -> Size {
+  claim never panics
+
+  @partners.size - @waits()
+}
 
 // Each partner once, in the order that they're first met.
 pub fn Card.met(self) -> Set<Dancer> {
