@@ -69,3 +69,9 @@ test "a round that's cut short by the end of practice is a short rest" {
     == ["Dancer", "Partners met", "Dances", "Waits", "Rest", "Waits in a row", "R1"]
   expect figures(tab, 4) == ["F4", "0 of 8", "0", "1", "2:00", "1"]
 }
+
+test "a full cycle's rounds are whole, even if the practice is shorter than one" {
+  tab = open_tab("/?minutes=2")
+  tab.click("Full cycle, 11 rounds")
+  expect figures(tab, 1) == ["F1", "8 of 8", "8", "3", "9:00", "1"]
+}
