@@ -75,3 +75,19 @@ test "a full cycle's rounds are whole, even if the practice is shorter than one"
   tab.click("Full cycle, 11 rounds")
   expect figures(tab, 1) == ["F1", "8 of 8", "8", "3", "9:00", "1"]
 }
+
+// Short enough that the time per partner is often the longer of the two.
+type ShortPractice = Int where 1 <= it <= 30
+
+test "a full cycle's cards are those of a practice that lasts just that long" (
+  minutes: ShortPractice,
+  partner_minutes: ShortPractice,
+) {
+  set_time_limit(120s)
+  class = "/?leaders=1&followers=3&step=1&seconds={60 * partner_minutes}"
+  tab = open_tab("{class}&minutes={3 * partner_minutes}")
+  danced = tab.texts(css("#cards tr"))
+  tab.visit("{class}&minutes={minutes}")
+  tab.click("Full cycle, 3 rounds")
+  expect danced.size == 4 and tab.texts(css("#cards tr")) == danced
+}
