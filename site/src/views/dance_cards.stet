@@ -49,6 +49,13 @@ pub view DanceCards(plan: Plan) {
   live role = @chosen_role else @circle.movers()
   live round_count = if @is_full_cycle { cycle_length(plan.rotation) } else { plan.timing.rounds() }
 
+  // The end of practice can cut its one round short, but a full cycle goes on past that.
+  live round_seconds = if @is_full_cycle {
+    plan.timing.partner_seconds
+  } else {
+    plan.timing.round_seconds()
+  }
+
   <section class="chapter" id="cards">
     <hgroup>
       <h2>"Dance cards"</h2>
@@ -82,7 +89,7 @@ pub view DanceCards(plan: Plan) {
         role={@role}
         rounds_shown={min(@round_count, most_rounds_shown)}
         others={@circle.headcount(@role.other())}
-        round_seconds={plan.timing.round_seconds()}
+        round_seconds={@round_seconds}
       />
     </tabs.Panel>
     if @round_count > most_rounds_shown {

@@ -76,14 +76,11 @@ test "a full cycle's rounds are whole, even if the practice is shorter than one"
   expect figures(tab, 1) == ["F1", "8 of 8", "8", "3", "9:00", "1"]
 }
 
-// Short enough that the time per partner is often the longer of the two.
-type ShortPractice = Int where 1 <= it <= 30
-
-test "a full cycle's cards are those of a practice that lasts just that long" (
-  minutes: ShortPractice,
-  partner_minutes: ShortPractice,
-) {
+test "a full cycle's cards are those of a practice that lasts just that long" {
   set_time_limit(120s)
+
+  // The practice is shorter than a round, as long, or longer, with and without time to spare.
+  (minutes, partner_minutes) = (each(1, 2, 7, 30), each(1, 2, 30))
   class = "/?leaders=1&followers=3&step=1&seconds={60 * partner_minutes}"
   tab = open_tab("{class}&minutes={3 * partner_minutes}")
   danced = tab.texts(css("#cards tr"))
