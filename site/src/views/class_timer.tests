@@ -170,3 +170,16 @@ test "the timer and its bar keep time while the tab is hidden" with Device = Qui
   expect board(tab)[..2] == ["Round 3 of 3", "0:15"]
   expect tab.attribute(css(".board progress"), "value") == "15"
 }
+
+test "going back a round doesn't call the dancers on to the next" {
+  tab = open_timer()
+  tab.click("Start")
+  wait(50s)
+  tab.click("Go back a round")
+  expect board(tab) == [
+    "Round 2 of 3",
+    "0:20",
+    "F2, F6 and F9 sit out.",
+    "Next: Followers move 2 places clockwise.",
+  ]
+}
