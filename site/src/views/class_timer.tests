@@ -1,3 +1,4 @@
+import random
 import test_tabs { BrowserTab, css, open_tab, wait }
 
 with test_tabs
@@ -182,4 +183,33 @@ test "going back a round doesn't call the dancers on to the next" {
     "F2, F6 and F9 sit out.",
     "Next: Followers move 2 places clockwise.",
   ]
+}
+
+fn round_shown(tab: BrowserTab) -> Int {
+  board(tab)[0].words().list()[1].to_int() else panic("the heading has the round's number")
+}
+
+// Two long walks cost far less than many short ones, which would each have to open the page.
+test "a change is called just as the class goes on a round, whatever is pressed" {
+  set_time_limit(120s)
+  tab = open_tab("/?leaders=1&followers=2&step=1&minutes=1&seconds=15")
+  tab.click("Run the class")
+  tab.click("Start")
+  var dice = random.new(each(1, 2)), round = 1, came_from = 1
+  for _ in 0..50 {
+    match dice.below(7) {
+      0 => tab.click(css(".buttons .primary"))
+      1 | 2 => if round > 1 { tab.click("Go back a round") }
+      3 => if board(tab)[1] != "0:00" { tab.click("Skip ahead a round") }
+      else => wait(1s * (1 + dice.below(12)))
+    }
+
+    if round_shown(tab) != round {
+      came_from = round
+      round = round_shown(tab)
+    }
+
+    is_starting = tab.is_visible("Pause") and board(tab)[1] > "0:10"
+    expect tab.is_visible("Change partners!") == (is_starting and round == came_from + 1)
+  }
 }
