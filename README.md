@@ -41,6 +41,7 @@ It's written in Stet, whose pages are experimental. It has only been tried in Ch
   A number in a link that's outside them is replaced by its default.
 - **The timer** isn't saved, so while a class is running or paused, it asks before it's closed or
   the page is left.
+- **Going back a round** on the timer calls no change. The circle shows where everyone should stand.
 
 ## The rules, and what's proved
 

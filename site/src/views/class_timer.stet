@@ -17,11 +17,15 @@ pub view ClassTimer(plan: Plan, on.close) {
   var now_ms = Clock.now().ms()
   var has_bell = true
 
+  // The call would send the dancers the wrong way in a round that the class has gone back to.
+  var gone_back_to: Size? = none
+
   live at = progress(plan.timing, @watch.elapsed_ms(@now_ms))
   live phase = @watch.phase(plan.timing, @now_ms)
   live is_under_way = @phase is :running | :paused
   live seconds_in = plan.timing.round_seconds() - @at.seconds_left
-  live is_changing = @phase == :running and @at.round > 0 and @seconds_in < change_seconds
+  live has_gone_on = @at.round > 0 and @gone_back_to != @at.round
+  live is_changing = @phase == :running and @has_gone_on and @seconds_in < change_seconds
 
   task tick {
     run while @phase == :running
@@ -58,6 +62,7 @@ pub view ClassTimer(plan: Plan, on.close) {
   }
 
   fn go_to(round: Size) {
+    @gone_back_to = if round < @at.round { round } else { none }
     @now_ms = Clock.now().ms()
     @watch.set(round * plan.timing.round_seconds() * 1000, @now_ms)
   }
