@@ -2,39 +2,53 @@
 // a phone sleeps or a tab is hidden.
 import ./timing { Timing }
 
-// `banked_ms` is the time from before the present run, which began at `started_ms`.
-pub type Stopwatch { banked_ms: Size = 0, started_ms: Int? = none }
+// `banked_ms` is the time from before the present run, which began at `started_ms`. `read_at_ms` is
+// what the clock said when it was last read.
+pub type Stopwatch { banked_ms: Size = 0, started_ms: Int? = none, read_at_ms: Int = 0 }
 
-pub fn Stopwatch.new() -> Stopwatch { Stopwatch {} }
+pub fn Stopwatch.new() -> Stopwatch {
+  claim result.elapsed_ms() == 0 and not result.is_running()
+
+  Stopwatch {}
+}
 
 pub fn Stopwatch.is_running(self) -> Bool { @started_ms is not none }
 
-// The device's clock may be set back while the watch runs.
-pub fn Stopwatch.elapsed_ms(self, now_ms: Int) -> Size {
-  @banked_ms + max(now_ms - (@started_ms else now_ms), 0)
+pub fn Stopwatch.elapsed_ms(self) -> Size {
+  @banked_ms + max(@read_at_ms - (@started_ms else @read_at_ms), 0)
+}
+
+// A running watch goes on by as much as the clock has since it was last read, and a paused one
+// stands still.
+spec fn Stopwatch.gain_ms(self, now_ms: Int) -> i128 {
+  if @is_running() and now_ms > @read_at_ms { i128(now_ms) - i128(@read_at_ms) } else { 0 }
+}
+
+pub fn Stopwatch.catch_up(edit self, now_ms: Int) {
+  // Whatever the device's clock says, what's been danced stays danced.
+  claim @elapsed_ms() >= old @elapsed_ms()
+  claim @elapsed_ms() == old @elapsed_ms() + old @gain_ms(now_ms)
+  claim @is_running() == old @is_running() and @read_at_ms == now_ms
+
+  @read_at_ms = now_ms
 }
 
 pub fn Stopwatch.toggle(edit self, now_ms: Int) {
-  claim @is_running() != old @is_running()
-  claim @elapsed_ms(now_ms) == old @elapsed_ms(now_ms)
+  claim @elapsed_ms() == old @elapsed_ms() + old @gain_ms(now_ms)
+  claim @is_running() != old @is_running() and @read_at_ms == now_ms
 
-  @banked_ms = @elapsed_ms(now_ms)
+  @catch_up(now_ms)
+  @banked_ms = @elapsed_ms()
   @started_ms = if @is_running() { none } else { now_ms }
 }
 
 pub fn Stopwatch.set(edit self, elapsed_ms: Size, now_ms: Int) {
-  claim @is_running() == old @is_running() and @elapsed_ms(now_ms) == elapsed_ms
+  claim @elapsed_ms() == elapsed_ms
+  claim @is_running() == old @is_running() and @read_at_ms == now_ms
 
   @banked_ms = elapsed_ms
+  @read_at_ms = now_ms
   if @is_running() { @started_ms = now_ms }
-}
-
-// A running watch keeps pace with the clock, and a paused one stands still.
-pub proof fn keeps_time(watch: Stopwatch, early_ms: Int, late_ms: Int) {
-  require (watch.started_ms else early_ms) <= early_ms <= late_ms
-  claim if watch.elapsed_ms(early_ms) returns early and watch.elapsed_ms(late_ms) returns late {
-    late - early == if watch.is_running() { late_ms - early_ms } else { 0 }
-  }
 }
 
 // A finished class stays on its last round, with no time left.
@@ -62,8 +76,8 @@ pub fn progress(timing: Timing, elapsed_ms: Size) -> Progress {
 
 pub type Phase = ready | running | paused | finished
 
-pub fn Stopwatch.phase(self, timing: Timing, now_ms: Int) -> Phase {
-  if progress(timing, @elapsed_ms(now_ms)).is_finished() { return :finished }
+pub fn Stopwatch.phase(self, timing: Timing) -> Phase {
+  if progress(timing, @elapsed_ms()).is_finished() { return :finished }
   if @is_running() { return :running }
   if @banked_ms == 0 { :ready } else { :paused }
 }

@@ -14,14 +14,13 @@ const change_seconds = 5
 
 pub view ClassTimer(plan: Plan, on.close) {
   var watch = Stopwatch()
-  var now_ms = Clock.now().ms()
   var has_bell = true
 
   // The call would send the dancers the wrong way in a round that the class has gone back to.
   var gone_back_to: Size? = none
 
-  live at = progress(plan.timing, @watch.elapsed_ms(@now_ms))
-  live phase = @watch.phase(plan.timing, @now_ms)
+  live at = progress(plan.timing, @watch.elapsed_ms())
+  live phase = @watch.phase(plan.timing)
   live is_under_way = @phase is :running | :paused
   live seconds_in = plan.timing.round_seconds() - @at.seconds_left
   live has_gone_on = @at.round > 0 and @gone_back_to != @at.round
@@ -33,7 +32,7 @@ pub view ClassTimer(plan: Plan, on.close) {
     loop {
       await sleep(200ms)
       round_before = @at.round
-      @now_ms = Clock.now().ms()
+      @watch.catch_up(Clock.now().ms())
       is_final = @at.is_finished()
       if @has_bell and (is_final or @at.round > round_before) { Device.ring_bell(is_final) }
     }
@@ -57,14 +56,12 @@ pub view ClassTimer(plan: Plan, on.close) {
 
   fn start_or_pause() {
     Device.prepare_bell()
-    @now_ms = Clock.now().ms()
-    @watch.toggle(@now_ms)
+    @watch.toggle(Clock.now().ms())
   }
 
   fn go_to(round: Size) {
     @gone_back_to = if round < @at.round { round } else { none }
-    @now_ms = Clock.now().ms()
-    @watch.set(round * plan.timing.round_seconds() * 1000, @now_ms)
+    @watch.set(round * plan.timing.round_seconds() * 1000, Clock.now().ms())
   }
 
   action leave() {
