@@ -2,53 +2,49 @@
 // a phone sleeps or a tab is hidden.
 import ./timing { Timing }
 
-// `banked_ms` is the time from before the present run, which began at `started_ms`. `read_at_ms` is
-// what the clock said when it was last read.
-pub type Stopwatch { banked_ms: Size = 0, started_ms: Int? = none, read_at_ms: Int = 0 }
-
-pub fn Stopwatch.new() -> Stopwatch {
-  claim result.elapsed_ms() == 0 and not result.is_running()
-
-  Stopwatch {}
+// `read_at_ms` is what the clock said when it was last read.
+pub type Stopwatch {
+  pub readonly elapsed_ms: Size = 0,
+  pub readonly is_running: Bool = false,
+  read_at_ms: Int = 0,
 }
 
-pub fn Stopwatch.is_running(self) -> Bool { @started_ms is not none }
+pub fn Stopwatch.new() -> Stopwatch {
+  claim result.elapsed_ms == 0 and not result.is_running
 
-pub fn Stopwatch.elapsed_ms(self) -> Size {
-  @banked_ms + max(@read_at_ms - (@started_ms else @read_at_ms), 0)
+  Stopwatch {}
 }
 
 // A running watch goes on by as much as the clock has since it was last read, and a paused one
 // stands still.
 spec fn Stopwatch.gain_ms(self, now_ms: Int) -> i128 {
-  if @is_running() and now_ms > @read_at_ms { i128(now_ms) - i128(@read_at_ms) } else { 0 }
+  if @is_running and now_ms > @read_at_ms { i128(now_ms) - i128(@read_at_ms) } else { 0 }
 }
 
 pub fn Stopwatch.catch_up(edit self, now_ms: Int) {
   // Whatever the device's clock says, what's been danced stays danced.
-  claim @elapsed_ms() >= old @elapsed_ms()
-  claim @elapsed_ms() == old @elapsed_ms() + old @gain_ms(now_ms)
-  claim @is_running() == old @is_running() and @read_at_ms == now_ms
+  claim @elapsed_ms >= old @elapsed_ms
+  claim @elapsed_ms == old @elapsed_ms + old @gain_ms(now_ms)
+  claim @is_running == old @is_running and @read_at_ms == now_ms
 
+  if @is_running { @elapsed_ms += max(now_ms - @read_at_ms, 0) }
   @read_at_ms = now_ms
 }
 
 pub fn Stopwatch.toggle(edit self, now_ms: Int) {
-  claim @elapsed_ms() == old @elapsed_ms() + old @gain_ms(now_ms)
-  claim @is_running() != old @is_running() and @read_at_ms == now_ms
+  claim @elapsed_ms == old @elapsed_ms + old @gain_ms(now_ms)
+  claim @is_running != old @is_running and @read_at_ms == now_ms
 
   @catch_up(now_ms)
-  @banked_ms = @elapsed_ms()
-  @started_ms = if @is_running() { none } else { now_ms }
+  @is_running = not @is_running
 }
 
 pub fn Stopwatch.set(edit self, elapsed_ms: Size, now_ms: Int) {
-  claim @elapsed_ms() == elapsed_ms
-  claim @is_running() == old @is_running() and @read_at_ms == now_ms
+  claim @elapsed_ms == elapsed_ms
+  claim @is_running == old @is_running and @read_at_ms == now_ms
 
-  @banked_ms = elapsed_ms
+  @elapsed_ms = elapsed_ms
   @read_at_ms = now_ms
-  if @is_running() { @started_ms = now_ms }
 }
 
 // A finished class stays on its last round, with no time left.
@@ -77,7 +73,7 @@ pub fn progress(timing: Timing, elapsed_ms: Size) -> Progress {
 pub type Phase = ready | running | paused | finished
 
 pub fn Stopwatch.phase(self, timing: Timing) -> Phase {
-  if progress(timing, @elapsed_ms()).is_finished() { return :finished }
-  if @is_running() { return :running }
-  if @banked_ms == 0 { :ready } else { :paused }
+  if progress(timing, @elapsed_ms).is_finished() { return :finished }
+  if @is_running { return :running }
+  if @elapsed_ms == 0 { :ready } else { :paused }
 }

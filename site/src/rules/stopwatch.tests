@@ -10,10 +10,10 @@ test "time that passes in a pause isn't counted" {
   watch.toggle(1000)
   watch.toggle(4000)
   watch.catch_up(60_000)
-  expect watch.elapsed_ms() == 3000
+  expect watch.elapsed_ms == 3000
   watch.toggle(60_000)
   watch.catch_up(62_000)
-  expect watch.elapsed_ms() == 5000
+  expect watch.elapsed_ms == 5000
 }
 
 test "a clock that's set back takes no time off, and is followed from there" {
@@ -21,7 +21,7 @@ test "a clock that's set back takes no time off, and is followed from there" {
   watch.toggle(60_000)
   watch.catch_up(62_000)
   watch.catch_up(0)
-  expect watch.elapsed_ms() == 2000
+  expect watch.elapsed_ms == 2000
   watch.catch_up(500)
-  expect watch.elapsed_ms() == 2500
+  expect watch.elapsed_ms == 2500
 }

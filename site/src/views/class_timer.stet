@@ -19,7 +19,7 @@ pub view ClassTimer(plan: Plan, on.close) {
   // The call would send the dancers the wrong way in a round that the class has gone back to.
   var gone_back_to: Size? = none
 
-  live at = progress(plan.timing, @watch.elapsed_ms())
+  live at = progress(plan.timing, @watch.elapsed_ms)
   live phase = @watch.phase(plan.timing)
   live is_under_way = @phase is :running | :paused
   live seconds_in = plan.timing.round_seconds() - @at.seconds_left
