@@ -1,20 +1,10 @@
 #!/usr/bin/env node
 // A page test's clock never jumps, so this runs the built site's timer in real time in Chromium.
-import { openTab, stop } from "./support/chromium.mjs"
+import { stop } from "./support/chromium.mjs"
+import { startClass } from "./support/timer.mjs"
 
 const round = `document.querySelector(".board h2").textContent`
 const countdown = `document.querySelector(".countdown").textContent`
-
-async function startClass(query, prelude) {
-  const tab = await openTab("/", query, prelude)
-  for (const button of [".run", ".buttons .primary"]) {
-    await tab.expectSoon(`document.querySelector("${button}") !== null`, true)
-    await tab.run(`document.querySelector("${button}").click()`)
-  }
-
-  await tab.expectSoon(`document.querySelector(".buttons .primary").textContent`, "Pause")
-  return tab
-}
 
 // This clock moves only when it's told to, and counts how often it's read.
 const handSetClock = "Object.assign(window, { ms: 1.8e12, reads: 0 }); Date.now = () => (reads++, ms)"

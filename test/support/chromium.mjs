@@ -30,7 +30,7 @@ const chromium = spawn(
   process.env.CHROME_PATH || "chromium",
   ["--headless", "--remote-debugging-pipe", `--user-data-dir=${profile}`]
     .concat(process.getuid() === 0 ? ["--no-sandbox"] : []),
-  { stdio: ["ignore", "ignore", "ignore", "pipe", "pipe"], timeout: 180_000 },
+  { stdio: ["ignore", "ignore", "ignore", "pipe", "pipe"], timeout: 300_000 },
 )
 const exited = once(chromium, "exit")
 
@@ -70,7 +70,12 @@ export async function openTab(address, query, prelude = "") {
     assert.deepEqual(await run(expression), expected, `at ${address}: ${expression}`)
   }
 
-  return { run, expectSoon, close: () => send("Target.closeTarget", { targetId }) }
+  async function hide() {
+    await send("Target.createTarget", { url: "about:blank" })
+    await expectSoon("document.hidden", true)
+  }
+
+  return { run, expectSoon, hide, close: () => send("Target.closeTarget", { targetId }) }
 }
 
 export async function stop() {

@@ -1,0 +1,30 @@
+// Starts a class on the built site, and listens for its bell.
+import assert from "node:assert/strict"
+import { openTab } from "./chromium.mjs"
+
+export async function startClass(query, prelude) {
+  const tab = await openTab("/", query, prelude)
+  for (const button of [".run", ".buttons .primary"]) {
+    await tab.expectSoon(`document.querySelector("${button}") !== null`, true)
+    await tab.run(`document.querySelector("${button}").click()`)
+  }
+
+  await tab.expectSoon(`document.querySelector(".buttons .primary").textContent`, "Pause")
+  return tab
+}
+
+// A prelude that notes when each of the bell's tones is started.
+export const listenToTheBell = `
+  window.tones = []
+  OscillatorNode.prototype.start = function (when) {
+    tones.push(Date.now())
+    AudioScheduledSourceNode.prototype.start.call(this, when)
+  }
+`
+
+// Each tone is due that many seconds after `start`. Two call a change, and four end the class.
+export async function expectTones(tab, start, dueSeconds) {
+  await tab.expectSoon("tones.length", dueSeconds.length)
+  const late = (await tab.run("tones")).map((ms, index) => (ms - start) / 1000 - dueSeconds[index])
+  assert.ok(late.every(seconds => Math.abs(seconds) < 4), `the tones were late by ${late} seconds`)
+}
