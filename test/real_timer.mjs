@@ -1,7 +1,8 @@
 #!/usr/bin/env node
-// A page test's clock never jumps, so this runs the built site's timer in real time in Chromium.
+// A page test's clock never jumps and its timers are never late, so this runs the built site's
+// timer in real time in Chromium.
 import { stop } from "./support/chromium.mjs"
-import { startClass } from "./support/timer.mjs"
+import { expectTones, listenToTheBell, startClass } from "./support/timer.mjs"
 
 const round = `document.querySelector(".board h2").textContent`
 const countdown = `document.querySelector(".countdown").textContent`
@@ -20,8 +21,30 @@ async function keepsItsPlaceWhenTheClockIsSetBack() {
   await tab.close()
 }
 
+// The worst that a browser could do to a hidden page's timers, which is never to run them.
+const stopHiddenTimers = `
+  for (const name of ["setTimeout", "setInterval"]) {
+    const set = window[name]
+    window[name] = (run, ...rest) => set((...args) => document.hidden || run(...args), ...rest)
+  }
+`
+
+async function ringsOnTimeWithoutThePagesTimers() {
+  const tab = await startClass("?minutes=1&seconds=10", listenToTheBell + stopHiddenTimers)
+  for (const next of [2, 3, 4, 5]) {
+    await tab.run(`document.querySelector("[aria-label='Skip ahead a round']").click()`)
+    await tab.expectSoon(round, `Round ${next} of 6`)
+  }
+
+  const start = Date.now()
+  await tab.hide()
+  await expectTones(tab, start, [10, 10, 20, 20, 20, 20])
+  await tab.close()
+}
+
 try {
   await keepsItsPlaceWhenTheClockIsSetBack()
+  await ringsOnTimeWithoutThePagesTimers()
 } finally {
   await stop()
 }
