@@ -94,8 +94,10 @@ that's within its limits. A slip there would panic, and not give a wrong answer.
 - Reading and writing times such as "2:30", and keeping the class in the address.
 - That the site works from any folder. test/any_folder.mjs serves the built site at five addresses,
   such as /dance/ and /index.html, and opens, changes and reloads a class at each in Chromium.
-- When the bell rings and when the screen is kept on, against a fake device. No test listens to the
-  sound or checks that a real screen stays awake, and a browser may ring late in a hidden tab.
+- When the bell rings and when the screen is kept on, against a fake device. test/real_timer.mjs
+  and slow/hidden_tab.mjs also check that Chromium rings on time in a hidden tab. No test listens to
+  the sound or checks that a real screen stays awake. **A phone that's locked or in another app may
+  stop the page or its sound,** and then there's no bell, though the rounds go on.
 
 ## Stet's parts
 

@@ -29,22 +29,25 @@ const stopHiddenTimers = `
   }
 `
 
-async function ringsOnTimeWithoutThePagesTimers() {
+// In sight, the page's timers and the sound both keep time, and still each bell rings just once.
+async function ringsEachBellOnTime({ isHidden }) {
   const tab = await startClass("?minutes=1&seconds=10", listenToTheBell + stopHiddenTimers)
+  const skip = `document.querySelector("[aria-label='Skip ahead a round']").click()`
+  let start
   for (const next of [2, 3, 4, 5]) {
-    await tab.run(`document.querySelector("[aria-label='Skip ahead a round']").click()`)
+    start = await tab.run(`${skip}; Date.now()`)
     await tab.expectSoon(round, `Round ${next} of 6`)
   }
 
-  const start = Date.now()
-  await tab.hide()
+  if (isHidden) await tab.hide()
   await expectTones(tab, start, [10, 10, 20, 20, 20, 20])
   await tab.close()
 }
 
 try {
   await keepsItsPlaceWhenTheClockIsSetBack()
-  await ringsOnTimeWithoutThePagesTimers()
+  await ringsEachBellOnTime({ isHidden: false })
+  await ringsEachBellOnTime({ isHidden: true })
 } finally {
   await stop()
 }

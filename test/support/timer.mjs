@@ -1,5 +1,6 @@
 // Starts a class on the built site, and listens for its bell.
 import assert from "node:assert/strict"
+import { setTimeout as sleep } from "node:timers/promises"
 import { openTab } from "./chromium.mjs"
 
 export async function startClass(query, prelude) {
@@ -25,6 +26,10 @@ export const listenToTheBell = `
 // Each tone is due that many seconds after `start`. Two call a change, and four end the class.
 export async function expectTones(tab, start, dueSeconds) {
   await tab.expectSoon("tones.length", dueSeconds.length)
+
+  // A bell that was rung twice would have been by now.
+  await sleep(1000)
+  assert.equal(await tab.run("tones.length"), dueSeconds.length)
   const late = (await tab.run("tones")).map((ms, index) => (ms - start) / 1000 - dueSeconds[index])
   assert.ok(late.every(seconds => Math.abs(seconds) < 4), `the tones were late by ${late} seconds`)
 }

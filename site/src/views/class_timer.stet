@@ -26,15 +26,31 @@ pub view ClassTimer(plan: Plan, on.close) {
   live has_gone_on = @at.round > 0 and @gone_back_to != @at.round
   live is_changing = @phase == :running and @has_gone_on and @seconds_in < change_seconds
 
+  // Two tasks call this, and either may be the one that ends the class.
+  fn catch_up() {
+    if @phase != :running { return }
+    round_before = @at.round
+    @watch.catch_up(Clock.now().ms())
+    is_final = @at.is_finished()
+    if @has_bell and (is_final or @at.round > round_before) { Device.ring_bell(is_final) }
+  }
+
   task tick {
     run while @phase == :running
 
     loop {
       await sleep(200ms)
-      round_before = @at.round
-      @watch.catch_up(Clock.now().ms())
-      is_final = @at.is_finished()
-      if @has_bell and (is_final or @at.round > round_before) { Device.ring_bell(is_final) }
+      catch_up()
+    }
+  }
+
+  // In a hidden tab, a sleep may last a minute, and the bell can't wait that long.
+  task tick_with_the_sound {
+    run while @phase == :running
+
+    while await Device.next_beat() is :beat {
+      catch_up()
+      if @at.is_finished() { return }
     }
   }
 

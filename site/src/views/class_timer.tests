@@ -114,6 +114,7 @@ QuietDevice is Device {
   fn prepare_bell(self) {}
   fn ring_bell(self, _is_final: Bool) {}
   fn keep_awake(self, _is_wanted: Bool) {}
+  fn next_beat(self) -> Device.next_beat { :no_sound }
 }
 
 test "the bell rings once at each change and at the end, unless it's off"

@@ -5,6 +5,9 @@ pub port Device {
   prepare_bell()
   ring_bell(is_final: Bool)
   keep_awake(is_wanted: Bool)
+
+  // Waits half a second by the sound's own clock, which a browser doesn't slow in a hidden tab.
+  next_beat() within forever -> beat | no_sound
 }
 
 pub data BrowserDevice {}
@@ -13,6 +16,7 @@ pub BrowserDevice is Device {
   fn prepare_bell(self) { open_audio() }
   fn ring_bell(self, is_final: Bool) { play_notes(is_final) }
   fn keep_awake(self, is_wanted: Bool) { set_wake_lock(is_wanted) }
+  fn next_beat(self) -> Device.next_beat { await play_silence() }
 }
 
 // A browser allows sound only after a click or a key press, so this is made when one comes.
@@ -40,6 +44,16 @@ fn strike(context: AudioContext, frequency: F64, start: F64) {
   volume.connect(context.destination)
   tone.start(start)
   tone.stop(start + 1.4)
+}
+
+fn play_silence() -> Device.next_beat {
+  context = @audio else return :no_sound
+  silence = ConstantSourceNode(context, offset: 0)
+  silence.connect(context.destination)
+  silence.start()
+  silence.stop(context.current_time + 0.5)
+  _ = await silence.next_ended()
+  :beat
 }
 
 var wake_lock: WakeLockSentinel? = none
