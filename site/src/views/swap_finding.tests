@@ -70,3 +70,11 @@ test "an even class that's trapped is told what a swap would cost" {
     "One swap would break the loops, but two people would then wait in every round.",
   ]
 }
+
+test "Undo doesn't come back when a dancer arrives and leaves again" {
+  tab = open_tab("/")
+  tab.click("Try it: 1 follower leads")
+  tab.click("Leaders: more")
+  tab.click("Leaders: less")
+  expect not tab.is_visible("Undo")
+}
