@@ -78,3 +78,22 @@ test "Undo doesn't come back when a dancer arrives and leaves again" {
   tab.click("Leaders: less")
   expect not tab.is_visible("Undo")
 }
+
+test "Undo is on offer from a swap until the circle or its step is next changed, and never again" {
+  set_time_limit(120s)
+  field = each("Leaders", "Followers", "Places to move", "Practice time", "Time per partner")
+  is_timing = field is "Practice time" | "Time per partner"
+  tab = open_tab("/?leaders=1&followers=4&step=1")
+  tab.click("Try it: 1 follower leads")
+  for button in ["more", "less", "more"] {
+    tab.click("{field}: {button}")
+    expect tab.is_visible("Undo") == is_timing
+  }
+
+  // It keeps a time that was changed since.
+  if is_timing {
+    changed = tab.value(field)
+    tab.click("Undo")
+    expect entries(tab) == ["1", "4", "1"] and tab.value(field) == changed
+  }
+}
