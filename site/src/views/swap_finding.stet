@@ -12,7 +12,13 @@ data Trial { before: Rotation, after: Rotation }
 pub view SwapFinding(rotation: Rotation, on.choose: Rotation) {
   var trial: Trial? = none
 
-  // Undo is withdrawn once the class is changed again, since it would erase that change too.
+  // Undo is withdrawn for good once the class is changed again, since it would erase that too.
+  task forget_the_trial {
+    restart on rotation
+
+    if @trial?.after != rotation { @trial = none }
+  }
+
   task offer_undo {
     run while @trial?.after == rotation
     restart on @trial
