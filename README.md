@@ -68,6 +68,7 @@ step that the page accepts. The first three are the brief's.
 | The rounds that are counted fit in the practice, one more wouldn't, and the rest is the time to spare. | timing.stet |
 | A time that's suggested for some number of rounds fits at least that many. They wouldn't all fit whole in a minute less of practice, or with five seconds more per partner. | timing.stet |
 | The timer keeps pace with the clock while it runs, and stands still while it's paused. A clock that's set back takes no time off it. Its countdown is the time left in the round, rounded up to a second. | stopwatch.stet |
+| A class counts as under way from its start until its last round is over, even while it's paused. | stopwatch.stet |
 | The class that's worked out has the five numbers that it was given, and only an empty one is refused. | plan.stet |
 
 The functions that work out these figures are also proved never to panic, apart from the

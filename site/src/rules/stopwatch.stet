@@ -73,6 +73,11 @@ pub fn progress(timing: Timing, elapsed_ms: Size) -> Progress {
 pub type Phase = ready | running | paused | finished
 
 pub fn Stopwatch.phase(self, timing: Timing) -> Phase {
+  // The timer closes without asking when it's ready or finished, so neither may hide a class.
+  claim (result == :ready) == (@elapsed_ms == 0 and not @is_running)
+  claim (result == :finished) == (@elapsed_ms >= timing.rounds() * timing.round_seconds() * 1000)
+  claim if result is :running | :paused { (result == :running) == @is_running }
+
   if progress(timing, @elapsed_ms).is_finished() { return :finished }
   if @is_running { return :running }
   if @elapsed_ms == 0 { :ready } else { :paused }
