@@ -22,6 +22,20 @@ It's written in Stet, whose pages are experimental. It has only been tried in Ch
     stet test           # runs the tests. With --scripts, it also tries the built site in Chromium
     stet release        # writes the site to site/dist
 
+## Questions for the owner
+
+- **Is "2.30" two minutes thirty?** It's read as 2.3 minutes, and becomes 2:18. A plain "30" is 30
+  minutes. The field could refuse both, and ask for a colon.
+- **Should the timer go on when no bell could be heard?** It goes by the device's clock, so a phone
+  that sleeps, or a clock that's set forward, skips rounds that the dancers never changed for. It
+  could pause and ask instead.
+- **Should a class survive a latecomer?** The numbers can be changed only by ending the timer, which
+  then starts again at round 1, and forgets who has met.
+- **Should everyone who sits out be named?** When ten or more do, the page and the timer name eight
+  "and 2 others", and only the circle and the cards show the rest.
+- **Should a link with a number past the limits say so?** One for 70 leaders opens with 8, and no
+  warning.
+
 ## Where the brief was open
 
 - **Equal waiting is promised only for a complete step.** It can't hold for every step: with 8
@@ -31,7 +45,7 @@ It's written in Stet, whose pages are experimental. It has only been tried in Ch
 - **The larger role moves,** clockwise, and the smaller one stays put, so the waiting spots stay
   put too. When the roles are even, the followers move. A waiting spot counts as a place.
 - **Only whole rounds count,** and a change takes no time. A practice that's shorter than the time
-  per partner is one short round.
+  per partner is one short round. A full cycle's rest is still counted in whole rounds.
 - **A swap helps** if it leaves fewer people waiting in each round. If the smaller circle would turn
   the step into a trap, the swap comes with the nearest step that's complete.
 - **The nearest complete step** is the nearest number from 1 to 60, and the shorter of two that are
@@ -86,8 +100,8 @@ that's within its limits. A slip there would panic, and not give a wrong answer.
 ## What's only tested
 
 - Everything that's drawn or said, including which finding and which buttons are shown, the fields
-  and their limits, and the timer's controls. Page tests read these back, and one holds a class with
-  spare leaders to what its mirror image is told.
+  and their limits, the minutes of rest on the cards, and the timer's controls and calls. Page tests
+  read these back, and one holds a class with spare leaders to what its mirror image is told.
 - The most waits in a row for a whole class, which the step's finding and the gallery show. It's
   compared with a plain model that walks the dancers round one place at a time, for every complete
   step up to 13 with up to 12 in each role, and for generated classes. Partners, loops, the grid and
