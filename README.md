@@ -22,20 +22,6 @@ It's written in Stet, whose pages are experimental. It has only been tried in Ch
     stet test           # runs the tests. With --scripts, it also tries the built site in Chromium
     stet release        # writes the site to site/dist
 
-## Questions for the owner
-
-- **Is "2.30" two minutes thirty?** It's read as 2.3 minutes, and becomes 2:18. A plain "30" is 30
-  minutes. The field could refuse both, and ask for a colon.
-- **Should the timer go on when no bell could be heard?** It goes by the device's clock, so a phone
-  that sleeps, or a clock that's set forward, skips rounds that the dancers never changed for. It
-  could pause and ask instead.
-- **Should a class survive a latecomer?** The numbers can be changed only by ending the timer, which
-  then starts again at round 1, and forgets who has met.
-- **Should everyone who sits out be named?** When ten or more do, the page and the timer name eight
-  "and 2 others", and only the circle and the cards show the rest.
-- **Should a link with a number past the limits say so?** One for 70 leaders opens with 8, and no
-  warning.
-
 ## Where the brief was open
 
 - **Equal waiting is promised only for a complete step.** It can't hold for every step: with 8
@@ -46,15 +32,26 @@ It's written in Stet, whose pages are experimental. It has only been tried in Ch
   put too. When the roles are even, the followers move. A waiting spot counts as a place.
 - **Only whole rounds count,** and a change takes no time. A practice that's shorter than the time
   per partner is one short round. A full cycle's rest is still counted in whole rounds.
-- **A swap helps** if it leaves fewer people waiting in each round. If the smaller circle would turn
-  the step into a trap, the swap comes with the nearest step that's complete.
-- **The nearest complete step** is the nearest number from 1 to 60, and the shorter of two that are
-  as near. So a step of more than a lap may be offered another: 24 places round 12 spots gets 23.
+- **A swap helps** if it leaves fewer people waiting in each round. If the step would be a trap in
+  the smaller circle, the swap comes with one that's complete there.
+- **The step that's offered** in place of a trap is complete, and shorter than a lap. Whole laps come
+  off the teacher's step, and it's the nearest to what's left, or the shorter of two that are as
+  near. So round 12 spots, 24 places gets 1 and 20 gets 7. For a swap, the spots are those of the
+  circle after it. A step of the teacher's own that's complete is kept, however long it is.
+- **The time per partner** is written with a colon, as in "2:30", or as minutes, so "2.5" is 2:30 and
+  "30" is 30 minutes. A time with two or more digits after a point or a comma is refused, with a hint
+  to use a colon, since "2.30" could mean 2:30 or 2:18.
 - **A class that lacks a role** has no complete step, since nobody dances.
 - **The limits** are 60 dancers in each role, 60 places, 180 minutes, and 0:10 to 30:00 per partner.
-  A number in a link that's outside them is replaced by its default.
+  A number in a link that's outside them is replaced by its default, without a warning.
+- **A long list of those who sit out is cut short,** since the circle shows them all. When ten or
+  more do, the page and the timer name eight "and 2 others".
 - **The timer** isn't saved, so while a class is running or paused, it asks before it's closed or
   the page is left.
+- **The timer goes by the device's clock,** even through a phone's sleep. So a sleep, or a clock
+  that's set forward, can skip rounds that the dancers never changed for.
+- **The numbers can't be changed during a class.** A latecomer means ending the timer, which then
+  starts again at round 1.
 - **Going back a round** on the timer calls no change. The circle shows where everyone should stand.
 
 ## The rules, and what's proved
