@@ -97,3 +97,14 @@ test "Undo is on offer from a swap until the circle or its step is next changed,
     expect entries(tab) == ["1", "4", "1"] and tab.value(field) == changed
   }
 }
+
+test "opening the timer withdraws Undo for good" {
+  tab = open_tab("/")
+  tab.click("Try it: 1 follower leads")
+  expect tab.is_visible("Undo")
+  tab.click("Run the class")
+  expect not tab.is_visible("Undo")
+  expect tab.texts(css(".board .loud")) == ["F10 sits out."]
+  tab.click("Close the timer")
+  expect not tab.is_visible("Undo") and entries(tab) == ["9", "10", "1"]
+}
