@@ -214,3 +214,40 @@ test "a change is called just as the class goes on a round, whatever is pressed"
     expect tab.is_visible("Change partners!") == (is_starting and round == came_from + 1)
   }
 }
+
+test "whichever suggestion was just taken, only the timer's own controls can be reached over it" {
+  set_time_limit(120s)
+  (step, suggestion) = each(
+    (1, "Try it: 1 follower leads"),
+    (1, "Change every 0:15"),
+    (1, "Practice for 2 minutes"),
+    (2, "Move 1 place instead"),
+  )
+  tab = open_tab("/?leaders=1&followers=4&minutes=1&seconds=20&step={step}")
+  tab.click(suggestion)
+  tab.click("Run the class")
+
+  // The timer is modal, so the page is out of reach apart from what pops over it.
+  expect tab.count(css(".timer:modal")) == 1
+  expect tab.texts(css(":popover-open :is(a, button, input, select)")) == []
+}
+
+// A link to a part of the page lets Back change the address without loading the page again.
+test "going Back to another class ends the timer, and doesn't change the class in it"
+    with Device = QuietDevice {} {
+  set_time_limit(120s)
+  field = each("Leaders", "Time per partner")
+  presses: List<Text> = each([], ["Start"], ["Start", "Pause"])
+  tab = open_tab("/?leaders=1&followers=3")
+  tab.visit("/?leaders=1&followers=3#cards")
+  tab.click("{field}: more")
+  tab.click("Run the class")
+  for button in presses {
+    tab.click(button)
+    wait(1s)
+  }
+
+  tab.back()
+  expect board(tab) == [] and not is_kept_awake()
+  expect tab.value("Leaders") == "1" and tab.value("Time per partner") == "3:00"
+}
