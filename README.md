@@ -51,7 +51,8 @@ It's written in Stet, whose pages are experimental. It has only been tried in Ch
 - **The timer goes by the device's clock,** even through a phone's sleep. So a sleep, or a clock
   that's set forward, can skip rounds that the dancers never changed for.
 - **The numbers can't be changed during a class.** A latecomer means ending the timer, which then
-  starts again at round 1.
+  starts again at round 1. Opening the timer withdraws a swap's Undo for good, and going Back to
+  another class closes the timer.
 - **Going back a round** on the timer calls no change. The circle shows where everyone should stand.
 
 ## The rules, and what's proved

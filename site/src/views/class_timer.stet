@@ -12,6 +12,9 @@ import ./words { instruction, who_sits_out }
 // How long the call to change partners stays up at the start of a round.
 const change_seconds = 5
 
+// Lets the screen sleep again when it's dropped, however the timer stops.
+unique type ScreenHold {} cleanup Device.keep_awake(false)
+
 pub view ClassTimer(plan: Plan, on.close) {
   var watch = Stopwatch()
   var has_bell = true
@@ -56,10 +59,11 @@ pub view ClassTimer(plan: Plan, on.close) {
 
   // The browser lets the screen go whenever the tab is hidden, so it's asked again on each return.
   task hold_the_screen {
-    restart on @phase
+    run while @phase == :running
 
+    _hold = ScreenHold {}
     loop {
-      Device.keep_awake(@phase == :running)
+      Device.keep_awake(true)
       await Window.wait_for(["visibilitychange"])
     }
   }
@@ -88,7 +92,6 @@ pub view ClassTimer(plan: Plan, on.close) {
       if not is_sure { return }
     }
 
-    Device.keep_awake(false)
     await on.close()
   }
 

@@ -247,6 +247,8 @@ test "going Back to another class ends the timer, and doesn't change the class i
     wait(1s)
   }
 
+  // This says yes to "Leave anyway?".
+  tab.set_allowed(:dialogs, true)
   tab.back()
   expect board(tab) == [] and not is_kept_awake()
   expect tab.value("Leaders") == "1" and tab.value("Time per partner") == "3:00"

@@ -19,12 +19,19 @@ pub view Results(plan: Plan, on.adopt: Plan) {
 
   fn rotate_by(rotation: Rotation) { on.adopt(Plan { ..plan, rotation }) }
 
+  // The browser's Back can bring another class, which mustn't take this one's place in the timer.
+  task end_the_timer {
+    restart on plan
+
+    @is_timing = false
+  }
+
   <div class="overview">
     <Stage plan={plan}/>
     <div class="findings">
       <StepFinding rotation={plan.rotation} on.choose={rotate_by(value)}/>
       <TimeFinding plan={plan} on.choose={on.adopt(Plan { ..plan, timing: value })}/>
-      <SwapFinding rotation={plan.rotation} on.choose={rotate_by(value)}/>
+      <SwapFinding rotation={plan.rotation} is_timing={@is_timing} on.choose={rotate_by(value)}/>
       <button class="primary run" disabled={@circle.couples() == 0} on.click={@is_timing = true}>
         <Icon name={icons.timer}/>"Run the class"
       </button>

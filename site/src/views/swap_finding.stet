@@ -9,14 +9,15 @@ import ./words { people, places, rounds }
 
 data Trial { before: Rotation, after: Rotation }
 
-pub view SwapFinding(rotation: Rotation, on.choose: Rotation) {
+pub view SwapFinding(rotation: Rotation, is_timing: Bool, on.choose: Rotation) {
   var trial: Trial? = none
 
-  // Undo is withdrawn for good once the class is changed again, since it would erase that too.
+  // Undo is withdrawn for good once the class is changed again, since it would erase that too,
+  // or once the timer is opened, since a toast can be pressed over that.
   task forget_the_trial {
-    restart on rotation
+    restart on rotation, is_timing
 
-    if @trial?.after != rotation { @trial = none }
+    if is_timing or @trial?.after != rotation { @trial = none }
   }
 
   task offer_undo {
