@@ -75,7 +75,13 @@ export async function openTab(address, query, prelude = "") {
     await expectSoon("document.hidden", true)
   }
 
-  return { run, expectSoon, hide, close: () => send("Target.closeTarget", { targetId }) }
+  // Gives a PDF. The paper's size is in inches.
+  async function print([paperWidth, paperHeight]) {
+    const { data } = await send("Page.printToPDF", { paperWidth, paperHeight }, sessionId)
+    return Buffer.from(data, "base64")
+  }
+
+  return { run, expectSoon, hide, print, close: () => send("Target.closeTarget", { targetId }) }
 }
 
 export async function stop() {
