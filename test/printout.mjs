@@ -5,7 +5,10 @@ import assert from "node:assert/strict"
 import { openTab, stop } from "./support/chromium.mjs"
 import { readPages } from "./support/pdf.mjs"
 
-const a4 = [8.27, 11.69]
+const [a4, a5, sidewaysLetter] = [[8.27, 11.69], [5.83, 8.27], [11, 8.5]]
+
+// In points.
+const smallestType = 6
 
 async function openClass(query) {
   const tab = await openTab("/", query)
@@ -34,7 +37,54 @@ async function printsEveryCoupleOfALargeClass() {
   assert.match(grid, / L30 [^L]* F36 \(36\) /)
 }
 
+// Each row on the screen, as its dancer and then each entry after the heading of its column.
+const rowsOnScreen = `[...document.querySelectorAll(":is(#meetings, #cards) tbody tr")].map(row => {
+  const headings = row.closest("table").tHead.rows[0].cells
+  return [...row.cells].map((cell, at) => (at > 0 ? headings[at].textContent : "") + cell.textContent)
+})`
+
+const withoutSpaces = texts => texts.join("").replace(/\s/g, "")
+
+// Every row has to be whole on one sheet, in the screen's order, and large enough to read.
+async function printsAllThatTheScreenLists(query, paper, buttons = []) {
+  const tab = await openClass(query)
+  for (const label of buttons) {
+    const all = `[...document.querySelectorAll("#cards button")]`
+    assert.ok(await tab.run(`${all}.find(it => it.textContent.startsWith("${label}")).click(), true`))
+  }
+
+  const rows = (await tab.run(rowsOnScreen)).map(withoutSpaces)
+  const sheets = readPages(await tab.print(paper)).map(words => withoutSpaces(words
+    .filter(({ x, y, size }) => size >= smallestType && x > 0 && y > size && y < paper[1] * 72)
+    .filter(({ x, text, size }) => x + text.length * size / 3 < paper[0] * 72)
+    .map(word => word.text)))
+  await tab.close()
+
+  assert.ok(rows.length > 0)
+  let unread = sheets.join("\f")
+  for (const row of rows) {
+    assert.ok(unread.includes(row), `/${query} on ${paper.join(" by ")} inches lacks the row ${row}`)
+    unread = unread.slice(unread.indexOf(row) + row.length)
+  }
+}
+
+const extremeClasses = [
+  "?leaders=60&followers=60&step=1&minutes=180&seconds=10",
+  "?leaders=60&followers=60&step=60&minutes=180&seconds=10",
+  "?leaders=1&followers=60&step=1&minutes=180&seconds=180",
+  "?leaders=60&followers=1&step=7&minutes=1&seconds=1800",
+  "?leaders=1&followers=1",
+  "?leaders=0&followers=5",
+]
+
 try {
+  for (const paper of [a4, a5, sidewaysLetter]) {
+    await printsAllThatTheScreenLists("", paper)
+    await printsAllThatTheScreenLists("?leaders=23&followers=37", paper, ["Full cycle", "Waits"])
+    await printsAllThatTheScreenLists("?leaders=17&followers=19&seconds=45", paper, ["Leaders"])
+    for (const query of extremeClasses) await printsAllThatTheScreenLists(query, paper)
+  }
+
   await printsEveryRoundOfALongPractice()
   await printsEveryCoupleOfALargeClass()
 } finally {
