@@ -53,6 +53,8 @@ It's written in Stet, whose pages are experimental. It has only been tried in Ch
 - **The numbers can't be changed during a class.** A latecomer means ending the timer, which then
   starts again at round 1. Opening the timer withdraws a swap's Undo for good, and going Back to
   another class closes the timer.
+- **A printout** has all that the dance cards and "Who meets whom" list on the screen. Each dancer's
+  row wraps and stays on one sheet, and each entry is headed by its round or its follower.
 - **Going back a round** on the timer calls no change. The circle shows where everyone should stand.
 
 ## The rules, and what's proved

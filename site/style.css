@@ -41,6 +41,12 @@ h2 { font-family: var(--font-heading) }
 
 .chapter { display: grid; grid-template-columns: minmax(0, 1fr); gap: 0.9rem; margin-top: 1.25rem }
 .chapter h2 { font-size: 1.6rem }
-.chapter hgroup { display: grid; gap: 0.15rem; margin: 0 }
+.chapter hgroup { display: grid; gap: 0.15rem; margin: 0; break-inside: avoid; break-after: avoid }
+
+/* Where a grid runs on over several sheets, Chromium may print its rows on top of each other. */
+@media print {
+  .page, .chapter { display: block }
+  :is(.page, .chapter) > * + * { margin-top: 1rem }
+}
 
 :root:has(:modal) { overflow: hidden }

@@ -45,7 +45,18 @@ const rowsOnScreen = `[...document.querySelectorAll(":is(#meetings, #cards) tbod
 
 const withoutSpaces = texts => texts.join("").replace(/\s/g, "")
 
-// Every row has to be whole on one sheet, in the screen's order, and large enough to read.
+// A word's ink reaches at least this far.
+const right = word => word.x + word.text.length * word.size * 0.4
+const top = word => word.y - word.size * 0.7
+
+function isReadable(word, words, [width, height]) {
+  const overlaps = other =>
+    other.x < right(word) && word.x < right(other) && top(other) < word.y && top(word) < other.y
+  const isOnPaper = word.x > 0 && top(word) > 0 && right(word) < width * 72 && word.y < height * 72
+  return isOnPaper && word.size >= smallestType && words.filter(overlaps).length === 1
+}
+
+// Every row has to be whole on one sheet, in the screen's order, and readable.
 async function printsAllThatTheScreenLists(query, paper, buttons = []) {
   const tab = await openClass(query)
   for (const label of buttons) {
@@ -54,10 +65,9 @@ async function printsAllThatTheScreenLists(query, paper, buttons = []) {
   }
 
   const rows = (await tab.run(rowsOnScreen)).map(withoutSpaces)
-  const sheets = readPages(await tab.print(paper)).map(words => withoutSpaces(words
-    .filter(({ x, y, size }) => size >= smallestType && x > 0 && y > size && y < paper[1] * 72)
-    .filter(({ x, text, size }) => x + text.length * size / 3 < paper[0] * 72)
-    .map(word => word.text)))
+  const sheets = readPages(await tab.print(paper))
+    .map(words => words.filter(word => isReadable(word, words, paper)).map(word => word.text))
+    .map(withoutSpaces)
   await tab.close()
 
   assert.ok(rows.length > 0)
@@ -72,6 +82,7 @@ const extremeClasses = [
   "?leaders=60&followers=60&step=1&minutes=180&seconds=10",
   "?leaders=60&followers=60&step=60&minutes=180&seconds=10",
   "?leaders=1&followers=60&step=1&minutes=180&seconds=180",
+  "?leaders=3&followers=59&step=1&minutes=180&seconds=10",
   "?leaders=60&followers=1&step=7&minutes=1&seconds=1800",
   "?leaders=1&followers=1",
   "?leaders=0&followers=5",

@@ -33,5 +33,6 @@ h2 { align-self: center; font-size: 1.25rem; line-height: 1.2 }
 }
 
 @media print {
+  .finding { break-inside: avoid }
   .body :global(button) { display: none }
 }

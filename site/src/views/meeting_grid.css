@@ -41,7 +41,23 @@ sup { margin-inline-start: 0.1em; font-size: 0.7em; font-weight: 400; line-heigh
 .key li { display: flex; align-items: center; gap: 0.45rem; margin: 0 }
 .key span { width: 2.3rem; line-height: 1.8rem; text-align: center }
 
+/* Paper can't scroll, so each leader's row wraps, and each entry names its own follower. */
 @media print {
-  .sheet { max-height: none; overflow: visible; break-inside: avoid }
-  th, td { min-width: 0 }
+  .sheet { max-height: none; padding: 0; overflow: visible; border: 0 }
+  table, tbody { display: block }
+  thead, .narrow-only { display: none }
+
+  tbody tr {
+    display: flex;
+    flex-wrap: wrap;
+    padding: 0.2rem 0 0.2rem 2.4rem;
+    border-top: 1px solid var(--border);
+    break-inside: avoid;
+  }
+
+  tbody th { position: static; width: 2.4rem; margin-inline-start: -2.4rem; padding: 0.2rem 0 0 }
+  td { width: auto; min-width: 2.8rem; height: auto; line-height: 1.25 }
+  td::before { display: block; content: attr(data-label) }
+  td::before, sup { font-size: 0.7rem; font-weight: 400 }
+  .key { margin-top: 1rem }
 }

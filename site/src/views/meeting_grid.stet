@@ -1,5 +1,6 @@
 // Who meets whom: a row for each leader, and a column for each follower.
 import /site/src/rules/cards { Meeting, meetings_of }
+import /site/src/rules/dancers { Dancer }
 import /site/src/rules/plan { Plan }
 import ./badge { Badge }
 
@@ -31,7 +32,11 @@ pub view MeetingGrid(plan: Plan) {
             <tr>
               <th scope="row"><Badge dancer={leader}/></th>
               for at, meeting in meetings_of(plan.rotation, leader, plan.timing.rounds()) key at {
-                <Cell meeting={meeting} size={circle.size()}/>
+                <Cell
+                  meeting={meeting}
+                  follower={Dancer { role: :follower, index: at }}
+                  size={circle.size()}
+                />
               }
             </tr>
           }
@@ -48,11 +53,14 @@ pub view MeetingGrid(plan: Plan) {
 }
 
 // Later meetings are paler, so that the rotation shows as a wave across the grid.
-view Cell(meeting: Meeting, size: Int) {
+view Cell(meeting: Meeting, follower: Dancer, size: Int) {
+  // On paper this takes the place of the column's heading.
+  label = follower.tag()
+
   match meeting.first_round {
-    none => <td class="never" aria-label="never">"–"</td>
-    some(round) if meeting.times == 0 => <td class="late">"({round + 1})"</td>
-    some(round) => <td class="met" style.--strength="{45 - 35 * round / size}%">
+    none => <td class="never" aria-label="never" data-label={label}>"–"</td>
+    some(round) if meeting.times == 0 => <td class="late" data-label={label}>"({round + 1})"</td>
+    some(round) => <td class="met" data-label={label} style.--strength="{45 - 35 * round / size}%">
       "{round + 1}"
       if meeting.times > 1 { <sup>"×{meeting.times}"</sup> }
     </td>

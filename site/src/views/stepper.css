@@ -37,3 +37,7 @@ input {
 
 small { margin: 0; font-size: 0.78rem; line-height: 1.3 }
 small:not(.danger) { color: var(--muted-foreground) }
+
+@media print {
+  button { display: none }
+}
