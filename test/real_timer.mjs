@@ -2,13 +2,10 @@
 // A page test's clock never jumps and its timers are never late, so this runs the built site's
 // timer in real time in Chromium.
 import { stop } from "./support/chromium.mjs"
-import { expectTones, listenToTheBell, startClass } from "./support/timer.mjs"
+import { expectTones, handSetClock, listenToTheBell, startClass } from "./support/timer.mjs"
 
 const round = `document.querySelector(".board h2").textContent`
 const countdown = `document.querySelector(".countdown").textContent`
-
-// This clock moves only when it's told to, and counts how often it's read.
-const handSetClock = "Object.assign(window, { ms: 1.8e12, reads: 0 }); Date.now = () => (reads++, ms)"
 
 async function keepsItsPlaceWhenTheClockIsSetBack() {
   const tab = await startClass("?minutes=30&seconds=180", handSetClock)

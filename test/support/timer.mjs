@@ -14,6 +14,10 @@ export async function startClass(query, prelude) {
   return tab
 }
 
+// This clock moves only when it's told to, and counts how often it's read.
+export const handSetClock =
+  "Object.assign(window, { ms: 1.8e12, reads: 0 }); Date.now = () => (reads++, ms);"
+
 // A prelude that notes when each of the bell's tones is started.
 export const listenToTheBell = `
   window.tones = []

@@ -1,0 +1,77 @@
+#!/usr/bin/env node
+// A browser may suspend a page's sound, as for a phone call. This does that to the built site in
+// Chromium, and listens to what comes out.
+import assert from "node:assert/strict"
+import { setTimeout as sleep } from "node:timers/promises"
+import { stop } from "./support/chromium.mjs"
+import { handSetClock, startClass } from "./support/timer.mjs"
+
+// A prelude that keeps the page's sound in `sound`, and counts in `bells` how often it breaks a
+// silence. For a moment after a suspension, the analyser still holds what was played before it.
+const listenToTheSpeaker = `
+  window.bells = 0
+  window.AudioContext = class extends AudioContext {
+    constructor() {
+      super()
+      window.sound = this
+      const ear = new AnalyserNode(this, { fftSize: 512 }), samples = new Float32Array(512)
+      ear.connect(this.destination)
+      Object.defineProperty(this, "destination", { value: ear })
+      let wasLoud = false, staleUntil = 0
+      setInterval(() => {
+        if (this.state !== "running") staleUntil = this.currentTime + 0.05
+        ear.getFloatTimeDomainData(samples)
+        const isLoud = this.currentTime > staleUntil && samples.some(sample => sample !== 0)
+        if (isLoud && !wasLoud) bells++
+        wasLoud = isLoud
+      }, 20)
+    }
+  }
+`
+
+async function startTwelveRounds() {
+  const tab = await startClass("?minutes=2&seconds=10", handSetClock + listenToTheSpeaker)
+  await tab.expectSoon("sound.state", "running")
+  return tab
+}
+
+async function suspend(tab) {
+  await tab.run("sound.suspend()")
+  await tab.expectSoon("sound.state", "suspended")
+}
+
+async function press(tab, label) {
+  await tab.expectSoon(`document.querySelector(".buttons .primary").textContent`, label)
+  await tab.run(`document.querySelector(".buttons .primary").click()`)
+}
+
+async function goOn(tab, seconds, round) {
+  await tab.run(`ms += ${seconds * 1000}`)
+  await tab.expectSoon(`document.querySelector(".board h2").textContent`, `Round ${round} of 12`)
+}
+
+// Any other bell would have begun within a second.
+async function expectBells(tab, count) {
+  await tab.expectSoon("sound.state", "running")
+  await tab.expectSoon("bells", count)
+  await sleep(1000)
+  assert.equal(await tab.run("bells"), count)
+}
+
+async function ringsAgainAfterPauseAndResume() {
+  const tab = await startTwelveRounds()
+  await suspend(tab)
+  await goOn(tab, 10, 2)
+  await press(tab, "Pause")
+  await press(tab, "Resume")
+  await expectBells(tab, 0)
+  await goOn(tab, 10, 3)
+  await expectBells(tab, 1)
+  await tab.close()
+}
+
+try {
+  await ringsAgainAfterPauseAndResume()
+} finally {
+  await stop()
+}
