@@ -70,8 +70,54 @@ async function ringsAgainAfterPauseAndResume() {
   await tab.close()
 }
 
+// Each of these misses the bell for round 2, or the end of it, and then gets the sound back.
+const waysToMissABell = {
+  async "suspended in a hidden tab"(tab) {
+    await tab.hide()
+    await suspend(tab)
+    await goOn(tab, 10, 2)
+    await tab.show()
+  },
+  async "suspended, and the page learns of the change only on its return"(tab) {
+    await tab.hide()
+    await suspend(tab)
+    await tab.run(`addEventListener("visibilitychange", () => ms += 10_000, { capture: true, once: true })`)
+    await tab.show()
+  },
+  async "suspended, and given back by the browser itself"(tab) {
+    await suspend(tab)
+    await goOn(tab, 10, 2)
+    await tab.run("sound.resume()")
+  },
+  async "suspended while it rings"(tab) {
+    await goOn(tab, 10, 2)
+    await tab.expectSoon("bells", 1)
+    await suspend(tab)
+    await sleep(200)
+    await tab.run("bells = 0")
+    await press(tab, "Pause")
+    await press(tab, "Resume")
+  },
+  async "asleep until late in the round"(tab) {
+    await goOn(tab, 17, 2)
+  },
+}
+
+async function ringsTheNextBellButNotTheMissedOne(miss) {
+  const tab = await startTwelveRounds()
+  const start = await tab.run("ms")
+  await miss(tab)
+  await expectBells(tab, 0)
+  await goOn(tab, 20 - (await tab.run("ms") - start) / 1000, 3)
+  await expectBells(tab, 1)
+  await tab.close()
+}
+
 try {
   await ringsAgainAfterPauseAndResume()
+  for (const [way, miss] of Object.entries(waysToMissABell)) {
+    await ringsTheNextBellButNotTheMissedOne(miss).catch(error => assert.fail(`${way}: ${error.message}`))
+  }
 } finally {
   await stop()
 }

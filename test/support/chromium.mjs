@@ -75,13 +75,18 @@ export async function openTab(address, query, prelude = "") {
     await expectSoon("document.hidden", true)
   }
 
+  async function show() {
+    await send("Target.activateTarget", { targetId })
+    await expectSoon("document.hidden", false)
+  }
+
   // Gives a PDF. The paper's size is in inches.
   async function print([paperWidth, paperHeight]) {
     const { data } = await send("Page.printToPDF", { paperWidth, paperHeight }, sessionId)
     return Buffer.from(data, "base64")
   }
 
-  return { run, expectSoon, hide, print, close: () => send("Target.closeTarget", { targetId }) }
+  return { run, expectSoon, hide, show, print, close: () => send("Target.closeTarget", { targetId }) }
 }
 
 export async function stop() {

@@ -253,3 +253,42 @@ test "going Back to another class ends the timer, and doesn't change the class i
   expect board(tab) == [] and not is_kept_awake()
   expect tab.value("Leaders") == "1" and tab.value("Time per partner") == "3:00"
 }
+
+test "a class that's under way asks for its sound at each press, and on each return to the tab"
+    with Device = QuietDevice {} {
+  set_time_limit(120s)
+  tab = open_timer()
+  tab.click("Start")
+  wait(21s)
+  if each(false, true) { tab.click("Pause") }
+  for control in [
+    "Skip ahead a round",
+    "Ring at each change",
+    "Close the timer",
+    "Keep going",
+    "Go back a round",
+    css(".buttons .primary"),
+  ] {
+    asked = Device.prepare_bell.calls.size
+    tab.hide()
+    expect Device.prepare_bell.calls.size == asked
+    tab.show()
+    expect Device.prepare_bell.calls.size == asked + 1
+    tab.click(control)
+    expect Device.prepare_bell.calls.size == asked + 2
+  }
+}
+
+test "a return to the tab asks for no sound before a class or after it"
+    with Device = QuietDevice {} {
+  tab = open_timer()
+  if each(false, true) {
+    tab.click("Start")
+    wait(61s)
+  }
+
+  asked = Device.prepare_bell.calls.size
+  tab.hide()
+  tab.show()
+  expect Device.prepare_bell.calls.size == asked
+}
