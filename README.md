@@ -53,6 +53,10 @@ It's written in Stet, whose pages are experimental. It has only been tried in Ch
 - **The numbers can't be changed during a class.** A latecomer means ending the timer, which then
   starts again at round 1. Opening the timer withdraws a swap's Undo for good, and going Back to
   another class closes the timer.
+- **A bell that was missed isn't rung late.** It's missed if the browser had suspended the page's
+  sound, or if the page learns of the change five seconds or more after it, as after a sleep. During
+  a class, the page asks for its sound back at each press of the timer's controls, and on each return
+  to the tab.
 - **A printout** has all that the dance cards and "Who meets whom" list on the screen. Each dancer's
   row wraps and stays on one sheet, and each entry is headed by its round or its follower.
 - **Going back a round** on the timer calls no change. The circle shows where everyone should stand.

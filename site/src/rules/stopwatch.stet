@@ -70,6 +70,27 @@ pub fn progress(timing: Timing, elapsed_ms: Size) -> Progress {
   Progress { round: seconds / length, seconds_left: length - seconds % length }
 }
 
+// A bell that's this late was missed, as in a phone's sleep, and would break into a dance.
+const missed_after_ms = 5000
+
+spec fn has_just_ended(timing: Timing, round: Int, before_ms: Size, now_ms: Size) -> Bool {
+  end_ms = round * timing.round_seconds() * 1000
+  before_ms < end_ms <= now_ms < end_ms + 5000
+}
+
+// Whether to ring, now that the watch has gone from one reading to the next.
+pub fn is_bell_due(timing: Timing, before_ms: Size, now_ms: Size) -> Bool {
+  claim never panics
+  claim result
+    == any round in 1..=timing.rounds() { has_just_ended(timing, round, before_ms, now_ms) }
+
+  round_ms = timing.round_seconds() * 1000
+  ended = min(now_ms / round_ms, timing.rounds())
+  is_due = before_ms < ended * round_ms and now_ms - ended * round_ms < missed_after_ms
+  prove is_due == has_just_ended(timing, ended, before_ms, now_ms)
+  is_due
+}
+
 pub type Phase = ready | running | paused | finished
 
 pub fn Stopwatch.phase(self, timing: Timing) -> Phase {

@@ -25,3 +25,13 @@ test "a clock that's set back takes no time off, and is followed from there" {
   watch.catch_up(500)
   expect watch.elapsed_ms == 2500
 }
+
+test "a bell is due once, from a round's end until five seconds later" {
+  timing = Timing { practice_minutes: 1, partner_seconds: 25 }
+  expect not is_bell_due(timing, 0, 24_999) and is_bell_due(timing, 24_999, 25_000)
+  expect not is_bell_due(timing, 25_000, 25_200)
+  expect is_bell_due(timing, 0, 29_999) and not is_bell_due(timing, 0, 30_000)
+
+  // The last round ends at 50 seconds, and there's no third.
+  expect is_bell_due(timing, 0, 50_000) and not is_bell_due(timing, 0, each(55_000, 75_000))
+}

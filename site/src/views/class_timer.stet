@@ -3,7 +3,7 @@ import icons { Icon }
 import router
 import widgets/dialog
 import /site/src/rules/plan { Plan }
-import /site/src/rules/stopwatch { Phase, Progress, Stopwatch, progress }
+import /site/src/rules/stopwatch { Phase, Progress, Stopwatch, is_bell_due, progress }
 import /site/src/rules/timing { clock }
 import ./device { Device }
 import ./floor { Floor }
@@ -29,13 +29,14 @@ pub view ClassTimer(plan: Plan, on.close) {
   live has_gone_on = @at.round > 0 and @gone_back_to != @at.round
   live is_changing = @phase == :running and @has_gone_on and @seconds_in < change_seconds
 
-  // Two tasks call this, and either may be the one that ends the class.
+  // Several tasks call this, and any may be the one that ends the class.
   fn catch_up() {
     if @phase != :running { return }
-    round_before = @at.round
+    before_ms = @watch.elapsed_ms
     @watch.catch_up(Clock.now().ms())
-    is_final = @at.is_finished()
-    if @has_bell and (is_final or @at.round > round_before) { Device.ring_bell(is_final) }
+    if @has_bell and is_bell_due(plan.timing, before_ms, @watch.elapsed_ms) {
+      Device.ring_bell(@at.is_finished())
+    }
   }
 
   task tick {
@@ -68,6 +69,19 @@ pub view ClassTimer(plan: Plan, on.close) {
     }
   }
 
+  // It catches up first, so that a change which passed in silence isn't rung as the sound returns.
+  task get_the_sound_back {
+    run while @is_under_way
+
+    loop {
+      await Window.wait_for(["visibilitychange"])
+      if Window.is_visible() {
+        catch_up()
+        Device.prepare_bell()
+      }
+    }
+  }
+
   task guard_the_class {
     run while @is_under_way
 
@@ -80,6 +94,7 @@ pub view ClassTimer(plan: Plan, on.close) {
   }
 
   fn go_to(round: Size) {
+    Device.prepare_bell()
     @gone_back_to = if round < @at.round { round } else { none }
     @watch.set(round * plan.timing.round_seconds() * 1000, Clock.now().ms())
   }
@@ -88,8 +103,12 @@ pub view ClassTimer(plan: Plan, on.close) {
     skip if running
 
     if @is_under_way {
+      Device.prepare_bell()
       is_sure = await dialog.confirm("End the class?", accept: "End it", decline: "Keep going")
-      if not is_sure { return }
+      if not is_sure {
+        Device.prepare_bell()
+        return
+      }
     }
 
     await on.close()
@@ -117,7 +136,13 @@ pub view ClassTimer(plan: Plan, on.close) {
           on.go={go_to(value)}
         />
         <label>
-          <input type="checkbox" role="switch" checked={edit @has_bell}/>"Ring at each change"
+          <input
+            type="checkbox"
+            role="switch"
+            checked={edit @has_bell}
+            on.change={Device.prepare_bell()}
+          />
+          "Ring at each change"
         </label>
       </div>
     </div>

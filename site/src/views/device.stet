@@ -2,7 +2,10 @@
 import browser
 
 pub port Device {
+  // Asks for the page's sound, or for it back if the browser has suspended it.
   prepare_bell()
+
+  // It rings now or never.
   ring_bell(is_final: Bool)
   keep_awake(is_wanted: Bool)
 
@@ -22,20 +25,33 @@ pub BrowserDevice is Device {
 // A browser allows sound only after a click or a key press, so this is made when one comes.
 var audio: AudioContext? = none
 
-fn open_audio() {
+// A browser may refuse, or never answer, and then it's asked again at the next press.
+action open_audio() {
+  restart if running
+
   if @audio is none and window.supports("AudioContext") { @audio = AudioContext() }
-}
-
-// Two rising notes call a change, and four end the class.
-fn play_notes(is_final: Bool) {
   context = @audio else return
-  notes: List<F64> = if is_final { [523.25, 659.25, 783.99, 1046.5] } else { [783.99, 1046.5] }
-  for beat, frequency in notes {
-    strike(context, frequency, context.current_time + 0.2 * F64(beat))
-  }
+  await context.resume() catch _ {}
 }
 
-fn strike(context: AudioContext, frequency: F64, start: F64) {
+// Two rising notes call a change, and four end the class. A suspended sound keeps its notes until
+// it's resumed, so it's given none, and any that it was in the middle of are stopped.
+action play_notes(is_final: Bool) {
+  restart if running
+
+  context = @audio else return
+  if context.state != :running { return }
+  notes: List<F64> = if is_final { [523.25, 659.25, 783.99, 1046.5] } else { [783.99, 1046.5] }
+  var tones = List<OscillatorNode>()
+  for beat, frequency in notes {
+    tones.push(strike(context, frequency, context.current_time + 0.2 * F64(beat)))
+  }
+
+  while context.state == :running { _ = await context.next_statechange() }
+  for tone in tones { tone.stop() }
+}
+
+fn strike(context: AudioContext, frequency: F64, start: F64) -> OscillatorNode {
   tone = OscillatorNode(context, frequency: frequency, type: :triangle)
   volume = GainNode(context)
   volume.gain.set_value_at_time(0.4, start)
@@ -44,6 +60,7 @@ fn strike(context: AudioContext, frequency: F64, start: F64) {
   volume.connect(context.destination)
   tone.start(start)
   tone.stop(start + 1.4)
+  tone
 }
 
 fn play_silence() -> Device.next_beat {
