@@ -292,3 +292,17 @@ test "a return to the tab asks for no sound before a class or after it"
   tab.show()
   expect Device.prepare_bell.calls.size == asked
 }
+
+test "eight Escapes in a row ask and dismiss by turns, while the class runs on" {
+  tab = open_tab("/")
+  tab.click("Run the class")
+  tab.click("Start")
+  wait(500ms)
+  for press in 1..=8 {
+    tab.press("escape")
+    wait(1s)
+    expect tab.is_visible("End the class?") == (press % 2 == 1)
+  }
+
+  expect board(tab)[..2] == ["Round 1 of 10", "2:52"]
+}
