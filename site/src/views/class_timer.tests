@@ -306,3 +306,38 @@ test "eight Escapes in a row ask and dismiss by turns, while the class runs on" 
 
   expect board(tab)[..2] == ["Round 1 of 10", "2:52"]
 }
+
+test "Escape always asks or dismisses, however it's mixed with clicks, running or paused" {
+  set_time_limit(120s)
+  tab = open_tab("/?leaders=1&followers=2")
+  tab.click("Run the class")
+  tab.click("Start")
+  wait(1s)
+  var dice = random.new(each(1, 2)), is_asking = false, is_running = true
+  for _ in 0..50 {
+    is_click = dice.below(6) == 0
+    if is_click and not is_asking and dice.below(2) == 0 {
+      tab.click(if is_running { "Pause" } else { "Resume" })
+      is_running = not is_running
+    } else {
+      if is_click {
+        tab.click(if is_asking { "Keep going" } else { "Close the timer" })
+      } else {
+        tab.press("escape")
+      }
+
+      is_asking = not is_asking
+    }
+
+    expect tab.is_visible("End the class?") == is_asking
+    expect tab.texts(css(".timer:modal .buttons .primary"))
+      == [if is_running { "Pause" } else { "Resume" }]
+  }
+
+  // Once the timer has gone, Escape is the fields' again.
+  if not is_asking { tab.press("escape") }
+  tab.click("End it")
+  tab.type("Leaders", "many")
+  tab.press("escape")
+  expect tab.value("Leaders") == "1"
+}
