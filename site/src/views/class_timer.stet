@@ -114,6 +114,15 @@ pub view ClassTimer(plan: Plan, on.close) {
     await on.close()
   }
 
+  // A browser limits how often a dialog may refuse Escape between clicks, so it never gets the key.
+  // Stopping `leave` takes its question away.
+  task take_escape {
+    loop {
+      await Window.wait_for_key("Escape")
+      if leave.running { leave.stop() } else { leave() }
+    }
+  }
+
   <dialog.Dialog class="timer dark" aria-label="Class timer" on.close={leave()}>
     <div class="room" class.changing={@is_changing}>
       <button class="ghost icon leave" aria-label="Close the timer" on.click={leave()}>
