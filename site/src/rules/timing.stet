@@ -79,6 +79,12 @@ pub fn Timing.lengthened_to_fit(self, rounds: u8) -> Timing? {
 
 pub fn clock(seconds: Int) -> Text { "{seconds / 60}:{(seconds % 60).zero_pad(2)}" }
 
+// "2.30" is more often meant as 2:30 than as 2.3 minutes, so neither is assumed.
+pub fn is_ambiguous_time(text: Str) -> Bool {
+  (_, some(fraction)) = text.replace(",", ".").cut('.') else return false
+  fraction.size >= 2 and fraction[0].is_digit() and fraction[1].is_digit()
+}
+
 // Reads "2:30", or a number of minutes such as "3", "2.5" or "2,5", as seconds.
 pub fn parse_clock(text: Str) -> Int? {
   (before, after) = text.trim().cut(':')
@@ -89,6 +95,7 @@ pub fn parse_clock(text: Str) -> Int? {
     return Int(minutes) * 60 + seconds
   }
 
+  if is_ambiguous_time(before) { return none }
   minutes = try before.replace(",", ".").to_float()
   (minutes * 60.0).round().to_int()
 }

@@ -1,6 +1,6 @@
 // A number to type, or to nudge with two buttons or the arrow keys.
 import icons { Icon }
-import /site/src/rules/timing { clock, parse_clock }
+import /site/src/rules/timing { clock, is_ambiguous_time, parse_clock }
 
 pub data Scale { low: Int, high: Int, is_clock: Bool = false }
 
@@ -20,7 +20,11 @@ fn Scale.nudge(self, number: Int, is_up: Bool) -> Int {
   (notches * notch).clamp(@low, @high)
 }
 
-fn Scale.advice(self) -> Text {
+fn Scale.advice(self, text: Str) -> Text {
+  if @is_clock and is_ambiguous_time(text) {
+    return "Write minutes and seconds with a colon, as in 2:30."
+  }
+
   kind = if @is_clock { "a time" } else { "a whole number" }
   "Enter {kind} from {@write(@low)} to {@write(@high)}."
 }
@@ -92,9 +96,9 @@ pub view Stepper(id: HtmlName, label: Str, unit: Str, number: Int, scale: Scale,
         <Icon name={icons.plus}/>
       </button>
     </div>
-    if @is_mistyped {
+    if @is_mistyped and @draft is some(typed) {
       <small id="{id}-hint" class="danger" role="alert">
-        "{scale.advice()} Still using {scale.write(number)}."
+        "{scale.advice(typed.text)} Still using {scale.write(number)}."
       </small>
     } else {
       <small id="{id}-hint">{unit}</small>

@@ -56,3 +56,30 @@ test "a time is tidied when it's entered, and nudged to a quarter of a minute" {
   tab.click("Time per partner: less")
   expect tab.value("Time per partner") == "0:10" and tab.is_disabled("Time per partner: less")
 }
+
+test "a time with two digits after a point is refused, typed key by key, with a hint to use a colon" {
+  text: Text = each("2.30", "2,30", "1.75")
+  tab = open_tab("/")
+  for length in 1..=text.size { tab.type("Time per partner", text.first_bytes(length)) }
+  tab.press("enter")
+  expect tab.attribute("Time per partner", "aria-invalid") == "true"
+  expect tab.texts(role(:alert))
+    == ["Write minutes and seconds with a colon, as in 2:30. Still using 3:00."]
+  tab.reload()
+  expect tab.value("Time per partner") == "3:00"
+}
+
+test "a time with a colon, or with one digit after a point, is taken" {
+  tab = open_tab("/")
+  for (text, time) in [("2.5", "2:30"), ("2.3", "2:18"), ("2:30", "2:30"), ("30", "30:00")] {
+    tab.type("Time per partner", text)
+    tab.press("enter")
+    expect tab.value("Time per partner") == time and tab.count(role(:alert)) == 0
+  }
+}
+
+test "a field that isn't a time doesn't ask for a colon" {
+  tab = open_tab("/")
+  tab.type("Practice time", "2.30")
+  expect tab.texts(role(:alert)) == ["Enter a whole number from 1 to 180. Still using 30."]
+}
