@@ -80,7 +80,7 @@ step that the page accepts. The first three are the brief's.
 | The range of waits runs from the fewest to the most that any dancer of the moving role has. | cards.stet |
 | The grid has the first round in which each couple dance, and how often they do in the practice. It has no round only for a couple who don't meet in a whole cycle. | cards.stet |
 | The count of couples who meet counts each once. In a class with both roles, it reaches every possible couple just when the cycle of a complete step is over. | advice.stet |
-| The step that's offered as a way out of a trap, or with a swap, is the nearest complete one. | advice.stet |
+| The step that's offered as a way out of a trap, or with a swap, is complete. It's the teacher's own if that's complete. Otherwise it's shorter than a lap, and the nearest to the teacher's once whole laps are taken off, or the shorter of two. | advice.stet |
 | Swaps are offered just when some other split of the same dancers has fewer people waiting. Each one keeps everyone in the class, cuts the waiting and says how many change roles. The last leaves at most one person waiting. | advice.stet |
 | An even class is told that one swap would break its loops just when that's so, within the limit of 60. | advice.stet |
 | The rounds that are counted fit in the practice, one more wouldn't, and the rest is the time to spare. | timing.stet |

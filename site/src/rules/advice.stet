@@ -2,7 +2,7 @@
 import ./cards { card_of }
 import ./circle { Circle }
 import ./cycle { cycle_length, is_complete, loop_count, meet_within }
-import ./dancers { Dancer, Headcount, max_headcount }
+import ./dancers { Dancer, Headcount }
 import ./rotation { Rotation, Step }
 
 part proofs/advice
@@ -51,11 +51,14 @@ pub fn longest_wait(rotation: Rotation) -> Int {
   card_of(rotation, mover, 2 * cycle_length(rotation)).longest_wait()
 }
 
-// No other complete step that the page accepts is nearer to `wanted`, or as near and shorter.
+// A `wanted` step that's complete is kept. Otherwise no other complete step of less than a lap is
+// nearer to what's left of it without its whole laps, or as near and shorter.
 pub spec fn is_nearest_complete(rotation: Rotation, wanted: Step) -> Bool {
-  is_complete(rotation) and every step: Step {
-    if step != rotation.step and is_complete(Rotation { ..rotation, step }) {
-      is_preferred(rotation.step, step, wanted)
+  if is_complete(Rotation { ..rotation, step: wanted }) { return rotation.step == wanted }
+  lap = rotation.circle.size()
+  is_complete(rotation) and rotation.step < lap and every step: Step {
+    if step < lap and step != rotation.step and is_complete(Rotation { ..rotation, step }) {
+      is_preferred(rotation.step, step, wanted % lap)
     }
   }
 }
@@ -65,7 +68,8 @@ spec fn is_preferred(step: Int, other: Int, wanted: Int) -> Bool {
   near < far or near == far and step < other
 }
 
-// The same circle with the nearest step that makes one loop. Of two as near, it takes the shorter.
+// The same circle with the nearest step that makes one loop, once any whole laps are taken off. Of
+// two as near, it takes the shorter.
 pub fn untangled(rotation: Rotation) -> Rotation {
   claim never panics
   claim result.circle == rotation.circle
@@ -73,18 +77,22 @@ pub fn untangled(rotation: Rotation) -> Rotation {
   claim if is_complete(rotation) { result == rotation }
   claim if is_complete(result) { is_nearest_complete(result, rotation.step) }
 
+  // Nobody is told to walk past their own spot, unless the teacher chose that.
+  claim result.step == rotation.step or result.step < rotation.circle.size()
+
   if loop_count(rotation) == 1 { return rotation }
+  wanted = rotation.step % rotation.circle.size()
   var best = Rotation { ..rotation, step: 1 }
-  for step in 2..=max_headcount {
+  for step in 2..rotation.circle.size() {
     invariant best.circle == rotation.circle and loop_count(best) == 1 and best.step < step
     invariant every earlier in 1..step {
       if earlier != best.step and loop_count(Rotation { ..rotation, step: earlier }) == 1 {
-        is_preferred(best.step, earlier, rotation.step)
+        is_preferred(best.step, earlier, wanted)
       }
     }
 
     other = Rotation { ..rotation, step }
-    is_nearer = (step - rotation.step).abs() < (best.step - rotation.step).abs()
+    is_nearer = (step - wanted).abs() < (best.step - wanted).abs()
     if is_nearer and loop_count(other) == 1 { best = other }
   }
 
@@ -137,6 +145,9 @@ pub fn helpful_swaps(rotation: Rotation) -> List<Swap> {
   }
 
   claim every swap in result { is_nearest_complete(swap.rotation, rotation.step) }
+  claim every swap in result {
+    swap.rotation.step == rotation.step or swap.rotation.step < swap.rotation.circle.size()
+  }
 
   // It asks for just as many volunteers as change roles, and they come from the larger one.
   claim every swap in result {

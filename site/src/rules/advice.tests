@@ -57,11 +57,13 @@ expect longest_wait(class(1, 5, 1)) == 4
 
 expect untangled(class(8, 12, 3)).step == 1
 expect untangled(class(8, 12, 4)).step == 5
-expect untangled(class(8, 12, 24)).step == 23
+expect untangled(class(8, 12, each(24, 15))).step == 1 and untangled(class(8, 12, 20)).step == 7
+expect untangled(class(8, 12, 13)).step == 13 and untangled(class(1, 1, 60)).step == 60
 expect untangled(class(2, 2, 2)).step == 1
 expect untangled(class(8, 20, 16)).step == 17 and untangled(class(20, 8, 16)).step == 17
-expect untangled(class(2, 1, 30)).step == 29
-expect untangled(class(1, 59, 59)).step == 58 and untangled(class(1, 60, 60)).step == 59
+expect untangled(class(2, 1, 30)).step == 1
+expect untangled(class(1, 59, 59)).step == 1 and untangled(class(1, 60, 60)).step == 1
+expect untangled(class(1, 60, 58)).step == 59
 
 test "in the salsa class one follower should lead, and then two places is a trap" {
   expect helpful_swaps(class(8, 11, 2)) == [Swap { count: 1, rotation: class(9, 10, 1) }]

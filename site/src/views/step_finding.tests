@@ -54,6 +54,18 @@ test "the way out of a trap is the nearest complete step, which may be a longer 
   expect tab.value("Places to move") == "17"
 }
 
+test "the way out of a trap is shorter than a lap, and a long step that's complete needs none" {
+  tab = open_tab("/?followers=12")
+  for (step, offer) in [(24, "1 place"), (20, "7 places"), (15, "1 place"), (4, "5 places")] {
+    tab.type("Places to move", "{step}")
+    expect tab.texts(css("#step-finding button")) == ["Move {offer} instead"]
+  }
+
+  tab.type("Places to move", "13")
+  expect finding(tab)[0] == "Complete: every leader meets every follower"
+  expect tab.count(css("#step-finding button")) == 0
+}
+
 test "a whole lap leaves everyone with their first partner" {
   expect finding(open_tab("/?step=11")) == [
     "Trapped in 11 small loops",

@@ -36,17 +36,17 @@ test "spare leaders are asked to follow, up to as many as balance the class" {
     == "The roles are even, so nobody waits. A swap would leave two people without a partner."
 }
 
-test "a swap comes with the nearest complete step, even one of more than a lap" {
+test "a swap comes with a step of less than its own lap, unless the teacher's is complete there" {
   tab = open_tab("/?leaders=14&followers=4&step=12")
   expect finding(tab)[1..] == [
     "If 1 leader follows, the waiting spots drop from 10 to 8. Everyone meets in 13 rounds.",
     "If 2 leaders follow, the waiting spots drop from 10 to 6."
-      + " Switch to moving 11 places, and everyone meets in 12 rounds.",
+      + " Switch to moving 1 place, and everyone meets in 12 rounds.",
     "If 5 leaders follow, the waiting spots drop from 10 to 0."
-      + " Switch to moving 11 places, and everyone meets in 9 rounds.",
+      + " Switch to moving 2 places, and everyone meets in 9 rounds.",
   ]
   tab.click("Try it: 5 leaders follow")
-  expect entries(tab) == ["9", "9", "11"]
+  expect entries(tab) == ["9", "9", "2"]
 }
 
 test "a swap can be undone, step and all" {
