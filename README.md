@@ -86,6 +86,7 @@ step that the page accepts. The first three are the brief's.
 | The rounds that are counted fit in the practice, one more wouldn't, and the rest is the time to spare. | timing.stet |
 | A time that's suggested for some number of rounds fits at least that many. They wouldn't all fit whole in a minute less of practice, or with five seconds more per partner. | timing.stet |
 | The timer keeps pace with the clock while it runs, and stands still while it's paused. A clock that's set back takes no time off it. Its countdown is the time left in the round, rounded up to a second. | stopwatch.stet |
+| A bell is due just when a round has ended since the timer last looked, and less than five seconds ago. | stopwatch.stet |
 | A class counts as under way from its start until its last round is over, even while it's paused. | stopwatch.stet |
 | The class that's worked out has the five numbers that it was given, and only an empty one is refused. | plan.stet |
 
@@ -110,13 +111,21 @@ that's within its limits. A slip there would panic, and not give a wrong answer.
   compared with a plain model that walks the dancers round one place at a time, for every complete
   step up to 13 with up to 12 in each role, and for generated classes. Partners, loops, the grid and
   the count of couples are compared with that model too.
-- Reading and writing times such as "2:30", and keeping the class in the address.
+- The offer of 1 place, when a complete step strings waits together.
+- Reading and writing times such as "2:30", refusing "2.30", and keeping the class in the address.
+- That nothing but the timer's own controls changes the class while it's open, and that Escape asks
+  "End the class?" and dismisses it however often it's pressed. A phone's Back button hasn't been
+  tried.
+- The printout. test/printout.mjs prints classes from one couple to the limits on A4, A5 and sideways
+  Letter, and finds each row of both tables in the PDF, whole, labeled and with nothing printed over
+  it.
 - That the site works from any folder. test/any_folder.mjs serves the built site at five addresses,
   such as /dance/ and /index.html, and opens, changes and reloads a class at each in Chromium.
 - When the bell rings and when the screen is kept on, against a fake device. test/real_timer.mjs
-  and slow/hidden_tab.mjs also check that Chromium rings on time in a hidden tab. No test listens to
-  the sound or checks that a real screen stays awake. **A phone that's locked or in another app may
-  stop the page or its sound,** and then there's no bell, though the rounds go on.
+  and slow/hidden_tab.mjs also check that Chromium rings on time in a hidden tab.
+  test/lost_sound.mjs suspends Chromium's sound, and listens for the next bell and for a late one.
+  No test checks that a real screen stays awake. **A phone that's locked or in another app may stop
+  the page or its sound,** and then there's no bell until that's back, though the rounds go on.
 
 ## Stet's parts
 
