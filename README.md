@@ -10,7 +10,8 @@ who meets whom and who sits out.
   changes that they suggest.
 - **Look further down** for every step side by side, the round in which each couple meets, and each
   dancer's partners and rest.
-- **Run the class** from a full-screen timer that rings at each change.
+- **Run the class** from a full-screen timer that rings at each change. It carries on as dancers
+  arrive, leave and come back, and shows how each has fared so far.
 
 The class is kept in the address, so a link or a bookmark brings it back. There's no server,
 and the built site works from any folder of a static host.
@@ -50,9 +51,8 @@ It's written in Stet, whose pages are experimental. It has only been tried in Ch
   the page is left.
 - **The timer goes by the device's clock,** even through a phone's sleep. So a sleep, or a clock
   that's set forward, can skip rounds that the dancers never changed for.
-- **The numbers can't be changed during a class.** A latecomer means ending the timer, which then
-  starts again at round 1. Opening the timer withdraws a swap's Undo for good, and going Back to
-  another class closes the timer.
+- **The plan can't be changed during a class,** though who's in the room can. Opening the timer
+  withdraws a swap's Undo for good, and going Back to another class closes the timer.
 - **A bell that was missed isn't rung late.** It's missed if the browser had suspended the page's
   sound, or if the page learns of the change five seconds or more after it, as after a sleep. During
   a class, the page asks for its sound back at each press of the timer's controls, and on each return
@@ -60,6 +60,36 @@ It's written in Stet, whose pages are experimental. It has only been tried in Ch
 - **A printout** has all that the dance cards and "Who meets whom" list on the screen. Each dancer's
   row wraps and stays on one sheet, and each entry is headed by its round or its follower.
 - **Going back a round** on the timer calls no change. The circle shows where everyone should stand.
+
+## Arriving and leaving during a class
+
+- **An entry** says that a leader or a follower arrives, that a dancer leaves, or that one comes
+  back. It can be made while the class is running or paused, except in the last round. Entries take
+  effect together at the next change. Until then they're listed, and each can be taken back. They
+  never alter the current round or an earlier one, the countdown, the bell or the number of rounds.
+- **Everyone keeps their number,** even while away, and a newcomer takes their role's lowest unused
+  one. Whatever would need a number past 60 or leave a role empty is refused, with the reason.
+- **The new circle** is laid out as the page would lay out its counts. Its step is the planned one if
+  that's complete there, and otherwise the one that the page would offer. Each role stands clockwise
+  in the order of its numbers, and those who stay put begin at the top.
+- **The mover at the top** is the one that gives the fewest dancers who sit out on both sides of the
+  change, then the fewest couples who stay together, then the fewest waits for whoever in the new
+  circle waits most, then the most different couples, and then the lowest number. Waits and couples
+  are counted over the whole practice, as if no more entries will come. Skipped rounds count as
+  danced.
+- **The call** for that change gives no places to move. It says that there's a new circle, who joins,
+  who leaves and which couple is at the top, and stays up for the circle's first round.
+- **"So far"** has each dancer's dances, waits and different partners, up to and including the
+  current round. Those who have left are marked, and a round away is neither a dance nor a wait.
+- **An entry belongs to the round in which it takes effect,** so going back and forward shows the
+  same rounds. Nothing can be entered or taken back while one is due later than the next round.
+- **"Start over" and closing the timer** drop all entries. The page and its address keep the plan.
+
+Where the ticket was open:
+
+- **Taking back an arrival renumbers nobody.** If F12 and F13 are to arrive and F12 is taken back,
+  F13 stays F13, and the next newcomer is F12.
+- **A dancer has at most one entry at a change.** If they think better of it, it's taken back.
 
 ## The rules, and what's proved
 
