@@ -14,6 +14,21 @@ pub data Lineup { roster: Roster, step: Step, top: Spot = 0, turns: Size = 0 }
 // What a dancer does in a round.
 pub type Part = dances(partner: Dancer) | waits | away
 
+// The first round of a class as it's planned, in which everyone is their own seat.
+pub fn Lineup.new(rotation: Rotation) -> Lineup {
+  require rotation.circle.couples() > 0
+
+  Lineup { roster: Roster(rotation.circle), step: rotation.step }
+}
+
+// The first rounds of this circle, while nobody joins or leaves.
+pub fn Lineup.onward(self, rounds: Size) -> List<Lineup> {
+  claim result.size == rounds
+  claim every turns, lineup in result { lineup == Lineup { ..self, turns } }
+
+  List.filled_by(rounds, turns => Lineup { ..self, turns })
+}
+
 pub fn Lineup.rotation(self) -> Rotation { Rotation { circle: @roster.circle(), step: @step } }
 
 fn Lineup.shift(self, role: Role) -> Int {
