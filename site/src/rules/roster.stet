@@ -34,6 +34,12 @@ pub fn Roster.dancers(self, role: Role) -> List<Dancer> {
   @indexes(role).map(index => Dancer { role, index })
 }
 
+pub fn Roster.everyone(self) -> List<Dancer> {
+  claim every dancer: Dancer { result.has(dancer) == @has(dancer) }
+
+  @dancers(:leader) + @dancers(:follower)
+}
+
 pub fn Roster.circle(self) -> Circle {
   Circle { leaders: @leaders.size, followers: @followers.size }
 }
