@@ -1,0 +1,186 @@
+// Who's in each round of a class, as dancers arrive, leave and come back.
+//
+// Entries aren't kept apart from the rounds. One is just a dancer who's in a round and wasn't in
+// the one before, or the other way about, so it belongs to the round in which it takes effect.
+import ./advice { is_nearest_complete }
+import ./circle { Circle }
+import ./cycle { is_complete }
+import ./dancers { Dancer, Role, max_headcount }
+import ./lineup { Lineup }
+import ./new_circle { has_best_top, new_circle }
+import ./plan { Plan }
+import ./roster { Roster }
+import ./rotation { Step }
+
+pub type Request = arrive(Role) | leave(Dancer) | come_back(Dancer) | take_back(Dancer)
+
+// A request is `out_of_date` if a change came between its being offered and its being made.
+pub type Refusal =
+  | last_round
+  | due_later(round: Size)
+  | no_number(Role)
+  | role_empty(Role)
+  | out_of_date
+
+pub type Movement = arrives | leaves | comes_back
+pub data Entry { round: Size, dancer: Dancer, movement: Movement }
+
+// It has a lineup for every round of the practice, as if no more entries will come.
+pub type Attendance { pub readonly planned_step: Step, pub readonly lineups: List<Lineup> }
+  claim every round in 1..@lineups.size {
+    follows(@lineups[..round], @lineups[round], @planned_step, @lineups.size - round)
+  }
+
+// The same dancers go on by their step, and any others form a new circle.
+spec fn follows(past: [Lineup], next: Lineup, planned: Step, rounds_left: Size) -> Bool {
+  require past.size > 0
+
+  last = past[past.size - 1]
+  if next.roster == last.roster {
+    return next.step == last.step and next.top == last.top and next.turns == last.turns + 1
+  }
+
+  next.turns == 0
+    and is_complete(next.rotation())
+    and is_nearest_complete(next.rotation(), planned)
+    and has_best_top(past, next, rounds_left)
+}
+
+pub fn Attendance.new(plan: Plan) -> Attendance {
+  require plan.rotation.circle.couples() > 0
+  claim result.planned_step == plan.rotation.step and result.lineups.size == plan.timing.rounds()
+  claim every turns, lineup in result.lineups {
+    lineup == Lineup { ..Lineup(plan.rotation), turns }
+  }
+
+  Attendance {
+    planned_step: plan.rotation.step,
+    lineups: Lineup(plan.rotation).onward(plan.timing.rounds()),
+  }
+}
+
+pub fn Attendance.is_new_circle(self, round: Int) -> Bool {
+  claim result
+    == (0 < round < @lineups.size and @lineups[round].roster != @lineups[round - 1].roster)
+
+  0 < round < @lineups.size and @lineups[round].turns == 0
+}
+
+// Whether a dancer is in any round up to and including this one.
+pub fn Attendance.has_come(self, dancer: Dancer, round: Size) -> Bool {
+  require round < @lineups.size
+
+  @lineups[..round + 1].any(lineup => lineup.roster.has(dancer))
+}
+
+// Everyone who has come by this round, even if they've left since.
+pub fn Attendance.everyone_by(self, round: Size) -> List<Dancer> {
+  require round < @lineups.size
+  claim every dancer: Dancer { result.has(dancer) == @has_come(dancer, round) }
+
+  Roster(Circle { leaders: max_headcount, followers: max_headcount })
+    .everyone()
+    .filter(dancer => @has_come(dancer, round))
+}
+
+// The entries that take effect in a round.
+pub fn Attendance.entries_in(self, round: Size) -> List<Entry> {
+  claim never panics
+  claim every entry: Entry {
+    result.has(entry) == (entry.round == round and @is_entry(entry))
+  }
+
+  if not @is_new_circle(round) { return [] }
+  (before, after) = (@lineups[round - 1].roster, @lineups[round].roster)
+  joining = after.everyone().filter(dancer => not before.has(dancer)).map(dancer => Entry {
+    round,
+    dancer,
+    movement: if @has_come(dancer, round - 1) { :comes_back } else { :arrives },
+  })
+
+  leaving = before.everyone().filter(dancer => not after.has(dancer))
+  joining + leaving.map(dancer => Entry { round, dancer, movement: :leaves })
+}
+
+spec fn Attendance.is_in(self, dancer: Dancer, round: Int) -> Bool {
+  0 <= round < @lineups.size and @lineups[round].roster.has(dancer)
+}
+
+spec fn Attendance.is_entry(self, entry: Entry) -> Bool {
+  Entry { round, dancer, movement } = entry
+  0 < round < @lineups.size
+    and @is_in(dancer, round - 1) == (movement == :leaves)
+    and @is_in(dancer, round) == (movement != :leaves)
+    and @has_come(dancer, round - 1) == (movement != :arrives)
+}
+
+// Why nothing can be entered or taken back in this round, if that's so.
+pub fn Attendance.obstacle(self, round: Size) -> Refusal? {
+  claim never panics
+  claim (result is none)
+    == (round + 1 < @lineups.size
+      and every later in round + 2..@lineups.size { not @is_new_circle(later) })
+
+  if round + 1 >= @lineups.size { return :last_round }
+  for later in reverse round + 2..@lineups.size {
+    if @is_new_circle(later) { return :due_later(later) }
+  }
+
+  none
+}
+
+// Makes an entry in the current round, or takes one back.
+pub fn Attendance.enter(edit self, round: Size, request: Request) {
+  claim @lineups.size == old @lineups.size and @planned_step == old @planned_step
+  claim every earlier in 0..min(round + 1, @lineups.size) {
+    @lineups[earlier] == (old @lineups)[earlier]
+  }
+
+  claim if fails { identical(self, old self) }
+
+  if @obstacle(round) is some(refusal) { fail refusal }
+  dancer = @subject_of(request, round)
+  roster = @lineups[round + 1].roster.toggled(dancer) else fail Refusal.role_empty(dancer.role)
+  @go_on_with(roster, round)
+}
+
+// The dancer whom a request would put into the next round, or take out of it.
+fn Attendance.subject_of(self, request: Request, round: Size) -> Dancer {
+  require round + 1 < @lineups.size
+
+  (now, next) = (@lineups[round].roster, @lineups[round + 1].roster)
+  match request {
+    :arrive(role) => @newcomer(role, round + 1) else fail Refusal.no_number(role)
+    :leave(dancer) if now.has(dancer) and next.has(dancer) => dancer
+    :come_back(dancer)
+      if @has_come(dancer, round) and not now.has(dancer) and not next.has(dancer) => dancer
+    :take_back(dancer) if now.has(dancer) != next.has(dancer) => dancer
+    else => fail Refusal.out_of_date
+  }
+}
+
+fn Attendance.newcomer(self, role: Role, round: Size) -> Dancer? {
+  require round < @lineups.size
+
+  for index in 0..max_headcount {
+    if not @has_come(Dancer { role, index }, round) { return Dancer { role, index } }
+  }
+
+  none
+}
+
+// Lays out the rounds after this one. If the last entry was taken back, the old circle goes on.
+fn Attendance.go_on_with(edit self, roster: Roster, round: Size) {
+  require round + 1 < @lineups.size
+
+  (past, now) = (@lineups[..round + 1], @lineups[round])
+  rounds_left = @lineups.size - past.size
+  next = if roster == now.roster {
+    Lineup { ..now, turns: now.turns + 1 }
+  } else {
+    new_circle(past, roster, @planned_step, rounds_left)
+  }
+
+  @lineups =
+    past + List.filled_by(rounds_left, later => Lineup { ..next, turns: next.turns + later })
+}

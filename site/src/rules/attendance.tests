@@ -1,0 +1,154 @@
+import random
+import ./dancers { follower, leader }
+import ./regrouping { couples_of, expect_same, regroup, sitting_out }
+import ./rotation { Rotation }
+import ./tally { tally_of }
+import ./timing { Timing }
+import ./walkthrough { Stand, walk_through }
+
+fn class_of(leaders: Int, followers: Int, step: Step, rounds: Int) -> Plan {
+  Plan {
+    rotation: Rotation { circle: Circle { leaders, followers }, step },
+    timing: Timing { practice_minutes: rounds, partner_seconds: 60 },
+  }
+}
+
+test "taking back an arrival renumbers nobody, and frees its number" {
+  var class = Attendance(class_of(8, 11, 2, 10))
+  class.enter(0, :arrive(:follower))
+  class.enter(0, :arrive(:follower))
+  class.enter(0, :take_back(follower(11)))
+  expect class.entries_in(1) == [Entry { round: 1, dancer: follower(12), movement: :arrives }]
+  class.enter(1, :arrive(:follower))
+  expect class.entries_in(2) == [Entry { round: 2, dancer: follower(11), movement: :arrives }]
+}
+
+test "a planned trap goes on as it was, once the only entry is taken back" {
+  planned = Attendance(class_of(8, 12, 3, 10))
+  var class = copy planned
+  class.enter(2, :leave(leader(0)))
+  expect class.lineups[3].step == 1
+  class.enter(2, :take_back(leader(0)))
+  expect class == planned
+}
+
+test "the number of someone who has left isn't given to a newcomer, even at the limit" {
+  var class = Attendance(class_of(1, 60, 1, 3))
+  class.enter(0, :leave(follower(0)))
+  expect class.enter(each(0, 1), :arrive(:follower)) fails Refusal.no_number(:follower)
+  class.enter(1, :come_back(follower(0)))
+}
+
+// The model keeps a list of entries, as the teacher would, and works out all else from round 1.
+type Model { plan: Plan, entries: List<Entry> = [] }
+
+fn Model.present_in(self, round: Int) -> List<Dancer> {
+  var present = Role.all.flat_map(role => @plan.rotation.circle.dancers(role))
+  for entry in @entries.filter(entry => entry.round <= round) {
+    if entry.movement == :leaves {
+      present.retain(dancer => dancer != entry.dancer)
+    } else {
+      present.push(entry.dancer)
+    }
+  }
+
+  present
+}
+
+fn Model.knows(self, dancer: Dancer, round: Int) -> Bool {
+  @plan.rotation.circle.has(dancer) or @entries.any(it => it.dancer == dancer and it.round <= round)
+}
+
+// It's none if the request is refused.
+fn Model.after(self, request: Request, now: Size) -> Model? {
+  round = now + 1
+  if round == @plan.timing.rounds() or @entries.any(entry => entry.round > round) { return none }
+  listed = @entries.filter(entry => entry.round == round).map(entry => entry.dancer)
+  var next = self
+  match request {
+    :arrive(role) => {
+      var dancer = Dancer { role, index: 0 }
+      while @knows(dancer, round) { dancer.index += 1 }
+      if dancer.index >= 60 { return none }
+      next.entries.push(Entry { round, dancer, movement: :arrives })
+    }
+    :leave(dancer) => {
+      if listed.has(dancer) or not @present_in(now).has(dancer) { return none }
+      next.entries.push(Entry { round, dancer, movement: :leaves })
+    }
+    :come_back(dancer) => {
+      if listed.has(dancer) or @present_in(now).has(dancer) or not @knows(dancer, now) {
+        return none
+      }
+
+      next.entries.push(Entry { round, dancer, movement: :comes_back })
+    }
+    :take_back(dancer) => {
+      if not listed.has(dancer) { return none }
+      next.entries.retain(entry => entry.round != round or entry.dancer != dancer)
+    }
+  }
+
+  if not Role.all.all(role => next.present_in(round).any(it => it.role == role)) { return none }
+  next
+}
+
+fn Model.practice(self) -> List<List<Stand>> {
+  rounds = @plan.timing.rounds()
+  var practice = walk_through(@plan.rotation, rounds)
+  for round in 1..rounds {
+    if @entries.any(entry => entry.round == round) {
+      practice = regroup(practice[..round], @present_in(round), @plan.rotation.step, rounds - round)
+    }
+  }
+
+  practice
+}
+
+test "any mix of entries, taking back and going back agrees with the model" {
+  set_time_limit(120s)
+  var dice = random.new(each(0..150)), round: Size = 0
+  plan = class_of(1 + dice.below(6), 1 + dice.below(6), 1 + dice.below(14), 1 + dice.below(14))
+  var class = Attendance(plan), model = Model { plan }
+  for _ in 0..40 {
+    dancer = Dancer { role: Role.all[dice.below(2)], index: dice.below(7) }
+    request: Request = match dice.below(16) {
+      0 => :arrive(dancer.role)
+      1..=3 => :leave(dancer)
+      4..=7 => :come_back(dancer)
+      8..=10 => :take_back(dancer)
+      else => {
+        round = (round + if dice.below(4) == 0 { -1 } else { 1 }).clamp(0, plan.timing.rounds() - 1)
+        continue
+      }
+    }
+
+    if model.after(request, round) is some(next) {
+      class.enter(round, request)
+      model = next
+    } else {
+      expect class.enter(round, request) fails _
+    }
+  }
+
+  expect_agreement(class, model)
+}
+
+fn expect_agreement(class: Attendance, model: Model) {
+  practice = model.practice()
+  expect class.lineups.size == practice.size
+  for round, stands in practice {
+    expect_same(class.lineups[round], stands)
+    due = model.entries.filter(entry => entry.round == round)
+    expect class.entries_in(round).sorted_by(it => it.dancer.tag())
+      == due.sorted_by(it => it.dancer.tag())
+  }
+
+  for dancer in class.everyone_by(practice.size - 1) {
+    tally = tally_of(class.lineups, dancer)
+    dances =
+      practice.flat_map(stands => couples_of(stands)).filter(it => it.0 == dancer or it.1 == dancer)
+    expect tally.dances == dances.size and tally.partners() == Set.of(dances).size
+    expect tally.waits == practice.count(stands => sitting_out(stands).has(dancer))
+  }
+}
