@@ -102,6 +102,15 @@ pub fn Attendance.entries_in(self, round: Size) -> List<Entry> {
   joining + leaving.map(dancer => Entry { round, dancer, movement: :leaves })
 }
 
+// The entries that are still to take effect.
+pub fn Attendance.entries_after(self, round: Size) -> List<Entry> {
+  claim every entry: Entry { result.has(entry) == (entry.round > round and @is_entry(entry)) }
+
+  var entries = List<Entry>()
+  for later in round + 1..@lineups.size { entries.extend(@entries_in(later)) }
+  entries
+}
+
 spec fn Attendance.is_in(self, dancer: Dancer, round: Int) -> Bool {
   0 <= round < @lineups.size and @lineups[round].roster.has(dancer)
 }

@@ -13,14 +13,27 @@
 .room {
   display: grid;
   grid-template-columns: minmax(0, 1fr);
-  align-content: center;
+  grid-template-rows: minmax(14rem, 1fr) auto;
   place-items: center;
   gap: 2vmin 4vmin;
   min-height: 100dvh;
   padding: 3vmin;
 }
 
-.room > :global(.floor) { max-width: min(100%, 48dvh) }
+/* It has the room that the board leaves, and scrolls by itself, so the countdown stays in sight. */
+.pane { place-self: stretch; margin: 0; padding: 0; contain: size }
+.pane > :global(*) { height: 100% }
+
+/* A heading shares its line with the button that closes the timer. */
+.pane > :global(section) {
+  display: grid;
+  grid-template: 2.75rem minmax(0, 1fr) / minmax(0, 34rem);
+  justify-content: center;
+  gap: 0.25rem;
+}
+
+.pane :global(h3) { align-self: center }
+
 .leave { position: absolute; top: 0.75rem; right: 0.75rem }
 
 .board { display: grid; justify-items: center; gap: 1.6vmin; width: 100%; text-align: center }
@@ -36,10 +49,9 @@ h2 { color: var(--on-stage); font-size: clamp(1.3rem, 4.5vmin, 3rem) }
 
 progress { width: 80% }
 
-.call { min-height: 17vmin; margin-top: 1vmin; font-size: clamp(1rem, 2.8vmin, 2rem) }
-.call p { color: var(--on-stage) }
-.call .loud { color: var(--foreground); font-size: 1.6em; font-weight: 700; line-height: 1.25 }
-.changing :is(.loud, .countdown) { color: var(--follower) }
+.changing .countdown { color: var(--follower) }
+
+.board :global([role="tab"]) { min-width: 2.75rem; min-height: 2.75rem; font-size: 1rem }
 
 .buttons { display: flex; gap: 0.6rem }
 .buttons button { min-width: 3.2rem; height: 3.2rem; font-size: 1.15rem }
@@ -49,6 +61,6 @@ progress { width: 80% }
 label { margin-top: 1vmin; color: var(--on-stage) }
 
 @media (orientation: landscape) {
-  .room { grid-template-columns: minmax(0, 6fr) minmax(0, 5fr) }
-  .room > :global(.floor) { max-width: min(100%, 94dvh) }
+  .room { grid-template: 1fr / minmax(0, 6fr) minmax(0, 5fr) }
+  .pane { max-height: 94dvh }
 }

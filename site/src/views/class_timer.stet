@@ -2,12 +2,15 @@
 import icons { Icon }
 import router
 import widgets/dialog
+import widgets/tabs
+import /site/src/rules/attendance { Attendance, Refusal, Request }
 import /site/src/rules/plan { Plan }
 import /site/src/rules/stopwatch { Phase, Progress, Stopwatch, is_bell_due, progress }
 import /site/src/rules/timing { clock }
+import ./call { Call }
 import ./device { Device }
+import ./entries { Entries }
 import ./floor { Floor }
-import ./words { instruction, who_sits_out }
 
 // How long the call to change partners stays up at the start of a round.
 const change_seconds = 5
@@ -15,14 +18,27 @@ const change_seconds = 5
 // Lets the screen sleep again when it's dropped, however the timer stops.
 unique type ScreenHold {} cleanup Device.keep_awake(false)
 
+// What's shown beside the countdown.
+table Pane | title: Str {
+  circle   | "Circle"
+  entries  | "Arrive or leave"
+}
+
 pub view ClassTimer(plan: Plan, on.close) {
   var watch = Stopwatch()
   var has_bell = true
+  var pane = Pane.circle
+  var attendance = Attendance(plan)
+
+  // Why the last request was refused, and in which round.
+  var refused: (Refusal, Size)? = none
 
   // The call would send the dancers the wrong way in a round that the class has gone back to.
   var gone_back_to: Size? = none
 
   live at = progress(plan.timing, @watch.elapsed_ms)
+  live round = @at.round
+  live lineup = @attendance.lineups[@round]
   live phase = @watch.phase(plan.timing)
   live is_under_way = @phase is :running | :paused
   live seconds_in = plan.timing.round_seconds() - @at.seconds_left
@@ -96,7 +112,26 @@ pub view ClassTimer(plan: Plan, on.close) {
   fn go_to(round: Size) {
     Device.prepare_bell()
     @gone_back_to = if round < @at.round { round } else { none }
+    @refused = none
     @watch.set(round * plan.timing.round_seconds() * 1000, Clock.now().ms())
+  }
+
+  fn start_over() {
+    @attendance = Attendance(plan)
+    go_to(0)
+  }
+
+  // It catches up first, so that a round which has begun by the clock is never altered.
+  fn enter(request: Request) {
+    catch_up()
+    Device.prepare_bell()
+    @refused = none
+    @attendance.enter(@round, request) catch refusal { @refused = (refusal, @round) }
+  }
+
+  fn show(pane: Pane) {
+    if @is_under_way { Device.prepare_bell() }
+    @pane = pane
   }
 
   action leave() {
@@ -128,8 +163,37 @@ pub view ClassTimer(plan: Plan, on.close) {
       <button class="ghost icon leave" aria-label="Close the timer" on.click={leave()}>
         <Icon name={icons.x}/>
       </button>
-      <Floor rotation={plan.rotation} round={@at.round} glides={@at.round > 0}/>
+      <tabs.Panel id="timer-panes" class="pane">
+        match @pane {
+          // Each circle has a floor of its own, since nobody glides from one to another.
+          :circle => <Floor
+            key={@round - @lineup.turns}
+            rotation={@lineup.rotation()}
+            lineup={@lineup}
+            round={@round}
+            glides={@round > 0}
+          />
+          :entries => <Entries
+            attendance={@attendance}
+            round={@round}
+            phase={@phase}
+            refusal={
+              if @refused is some((refusal, when)) and when == @round { refusal } else { none }
+            }
+            on.enter={enter(value)}
+          />
+        }
+      </tabs.Panel>
       <div class="board">
+        <tabs.Tabs
+          id="timer-panes"
+          aria-label="Show"
+          items={Pane.all}
+          selected={@pane}
+          on.select={show(value)}
+        >
+          view label(item) { {item.title} }
+        </tabs.Tabs>
         <h2>"Round {@at.round + 1} of {plan.timing.rounds()}"</h2>
         <p class="countdown" role="timer">{clock(@at.seconds_left)}</p>
         <progress
@@ -137,12 +201,18 @@ pub view ClassTimer(plan: Plan, on.close) {
           max={plan.timing.round_seconds()}
           value={@at.seconds_left}
         ></progress>
-        <Call plan={plan} at={@at} is_changing={@is_changing}/>
+        <Call
+          attendance={@attendance}
+          round={@round}
+          is_finished={@phase == :finished}
+          is_changing={@is_changing}
+        />
         <Buttons
           phase={@phase}
           round={@at.round}
           on.toggle={start_or_pause()}
           on.go={go_to(value)}
+          on.start_over={start_over()}
         />
         <label>
           <input
@@ -158,26 +228,6 @@ pub view ClassTimer(plan: Plan, on.close) {
   </dialog.Dialog>
 }
 
-// What the teacher would call out.
-view Call(plan: Plan, at: Progress, is_changing: Bool) {
-  <div class="call" role="status">
-    if at.is_finished() {
-      <p class="loud">"That's the last dance!"</p>
-      <p>"Thank your partner."</p>
-    } else if is_changing {
-      <p class="loud">"Change partners!"</p>
-      <p>"{instruction(plan.rotation)}."</p>
-    } else {
-      <p class="loud">{who_sits_out(plan.rotation, at.round)}</p>
-      if at.round + 1 < plan.timing.rounds() {
-        <p>"Next: {instruction(plan.rotation)}."</p>
-      } else {
-        <p>"This is the last round."</p>
-      }
-    }
-  </div>
-}
-
 table main_label(phase: Phase) -> Str {
   :ready    => "Start"
   :running  => "Pause"
@@ -185,7 +235,7 @@ table main_label(phase: Phase) -> Str {
   :finished => "Start over"
 }
 
-view Buttons(phase: Phase, round: Size, on.toggle, on.go: Size) {
+view Buttons(phase: Phase, round: Size, on.toggle, on.go: Size, on.start_over) {
   <div class="buttons">
     <button aria-label="Go back a round" disabled={round == 0} on.click={on.go(round - 1)}>
       <Icon name={icons.skip_back}/>
@@ -193,7 +243,7 @@ view Buttons(phase: Phase, round: Size, on.toggle, on.go: Size) {
     <button
       class="primary"
       autofocus
-      on.click={if phase == :finished { on.go(0) } else { on.toggle() }}
+      on.click={if phase == :finished { on.start_over() } else { on.toggle() }}
     >
       {main_label(phase)}
     </button>

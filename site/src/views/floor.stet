@@ -5,6 +5,7 @@ import /site/src/rules/cards { Card, card_of }
 import /site/src/rules/circle { Circle, Spot }
 import /site/src/rules/cycle { loop_count }
 import /site/src/rules/dancers { Dancer }
+import /site/src/rules/lineup { Lineup }
 import /site/src/rules/rotation { Rotation }
 import ./paths { Paths, degrees, loop_hue, route }
 
@@ -28,18 +29,23 @@ fn light_on(dancer: Dancer, spotlit_card: Card?) -> Light {
   if card.partners.has(dancer) { :met } else { :dimmed }
 }
 
-// A floor that glides swings its movers round to their new spots, in place of jumping there.
+// A floor that glides swings its movers round to their new spots, in place of jumping there. In a
+// class that's being run, the `lineup` says who's in each seat, and how far its circle has turned.
 pub view Floor(
   rotation: Rotation,
   round: Size,
   glides: Bool,
   spotlit: Dancer? = none,
+  lineup: Lineup? = none,
   on.pick: Dancer,
 ) {
   live circle = rotation.circle
   live rings = rings_for(@circle)
+  live turns = lineup?.turns else round
 
   live card = spotlit.map(dancer => card_of(rotation, dancer, round + 1))
+
+  fn dancer_in(seat: Dancer) -> Dancer { lineup?.dancer_in(seat) else seat }
 
   <svg
     class="floor"
@@ -59,8 +65,8 @@ pub view Floor(
     }
     for host in @circle.dancers(@circle.hosts()) key host {
       <Token
-        dancer={host}
-        angle={degrees(rotation.spot_of(host, round), @circle.size())}
+        dancer={dancer_in(host)}
+        angle={degrees(rotation.spot_of(host, @turns), @circle.size())}
         distance={@rings.hosts}
         radius={@rings.dancer}
         light={light_on(host, @card)}
@@ -70,12 +76,12 @@ pub view Floor(
     // A mover's angle goes on growing from lap to lap, so that a glide is always clockwise.
     for mover in @circle.dancers(@circle.movers()) key mover {
       <Token
-        dancer={mover}
-        angle={degrees(rotation.places_round(mover, round), @circle.size())}
+        dancer={dancer_in(mover)}
+        angle={degrees(rotation.places_round(mover, @turns), @circle.size())}
         distance={@rings.movers}
         radius={@rings.dancer}
         light={light_on(mover, @card)}
-        class.waiting={rotation.partner_of(mover, round) is none}
+        class.waiting={rotation.partner_of(mover, @turns) is none}
         on.click={on.pick(mover)}
       />
     }

@@ -86,7 +86,7 @@ pub view Stage(plan: Plan) {
         if @spotlit is some(dancer) {
           {story_so_far(plan.rotation, dancer, @round)}
         } else {
-          {who_sits_out(plan.rotation, @round)}
+          {who_sits_out(plan.rotation.waiting_in(@round))}
         }
       </p>
       <DancerPicker circle={plan.rotation.circle} picked={@spotlit} on.pick={@picked = value}/>

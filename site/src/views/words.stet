@@ -30,8 +30,8 @@ pub fn roll_call(dancers: [Dancer], at_most: Size = 8) -> Text {
   if names.is_empty() { last } else { "{names.join(", ")} and {last}" }
 }
 
-pub fn who_sits_out(rotation: Rotation, round: Size) -> Text {
-  match rotation.waiting_in(round) {
+pub fn who_sits_out(waiting: [Dancer]) -> Text {
+  match waiting {
     [] => "Everyone dances."
     [dancer] => "{dancer.tag()} sits out."
     dancers => "{roll_call(dancers)} sit out."

@@ -1,0 +1,5 @@
+.call { min-height: 17vmin; margin-top: 1vmin; font-size: clamp(1rem, 2.8vmin, 2rem) }
+.call p { color: var(--on-stage) }
+.call .loud { color: var(--foreground); font-size: 1.6em; font-weight: 700; line-height: 1.25 }
+.call .news { color: var(--follower); font-weight: 600 }
+.call.changing .loud { color: var(--follower) }
