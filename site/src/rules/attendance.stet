@@ -11,6 +11,7 @@ import ./new_circle { has_best_top, new_circle }
 import ./plan { Plan }
 import ./roster { Roster }
 import ./rotation { Step }
+import ./tally { Tally, tally_of }
 
 pub type Request = arrive(Role) | leave(Dancer) | come_back(Dancer) | take_back(Dancer)
 
@@ -81,6 +82,24 @@ pub fn Attendance.everyone_by(self, round: Size) -> List<Dancer> {
   Roster(Circle { leaders: max_headcount, followers: max_headcount })
     .everyone()
     .filter(dancer => @has_come(dancer, round))
+}
+
+pub data Standing { dancer: Dancer, has_left: Bool, tally: Tally }
+
+// How everyone has fared, up to and including this round.
+pub fn Attendance.so_far(self, round: Size) -> List<Standing> {
+  require round < @lineups.size
+  claim result.map(standing => standing.dancer) == @everyone_by(round)
+  claim every standing in result {
+    standing.tally.is_of(@lineups[..round + 1], standing.dancer)
+      and standing.has_left == not @is_in(standing.dancer, round)
+  }
+
+  @everyone_by(round).map(dancer => Standing {
+    dancer,
+    has_left: not @lineups[round].roster.has(dancer),
+    tally: tally_of(@lineups[..round + 1], dancer),
+  })
 }
 
 // The entries that take effect in a round.

@@ -11,6 +11,7 @@ import ./call { Call }
 import ./device { Device }
 import ./entries { Entries }
 import ./floor { Floor }
+import ./so_far { SoFar }
 
 // How long the call to change partners stays up at the start of a round.
 const change_seconds = 5
@@ -22,6 +23,7 @@ unique type ScreenHold {} cleanup Device.keep_awake(false)
 table Pane | title: Str {
   circle   | "Circle"
   entries  | "Arrive or leave"
+  so_far | "So far"
 }
 
 pub view ClassTimer(plan: Plan, on.close) {
@@ -182,6 +184,7 @@ pub view ClassTimer(plan: Plan, on.close) {
             }
             on.enter={enter(value)}
           />
+          :so_far => <SoFar attendance={@attendance} round={@round}/>
         }
       </tabs.Panel>
       <div class="board">

@@ -1,0 +1,84 @@
+import test_tabs { BrowserTab, css }
+import ./teaching { enter, go_back, skip_ahead, start_class }
+
+with test_tabs
+
+// Each has a dancer, and then their dances, waits and partners.
+fn rows(tab: BrowserTab) -> List<Text> {
+  tab.click("So far")
+  tab.texts(css(".so-far tbody td")).chunks(4).map(cells => cells.join(" "))
+}
+
+test "a newcomer is counted from the round that they join, and not listed before it" {
+  set_time_limit(120s)
+  tab = start_class("")
+  skip_ahead(tab, 2)
+  enter(tab, "A follower arrives")
+  expect rows(tab).last() == "F11 1 2 1"
+  skip_ahead(tab, 1)
+  expect rows(tab).last() == "F12 0 1 0"
+  go_back(tab, 1)
+  expect rows(tab).size == 19
+  skip_ahead(tab, 8)
+  expect tab.is_visible("Start over")
+  at_the_end = rows(tab)
+  expect at_the_end.has("F12 4 3 4") and at_the_end.has("F1 8 2 6")
+}
+
+test "someone who has left is still listed, and is marked once they've gone" {
+  set_time_limit(120s)
+  tab = start_class("")
+  skip_ahead(tab, 3)
+  enter(tab, "L1 leaves")
+  expect rows(tab)[0] == "L1 4 0 4"
+  skip_ahead(tab, 7)
+  expect rows(tab).filter(row => row.contains("left")) == ["L1 has left 4 0 4"]
+}
+
+test "a round away is neither a dance nor a wait" {
+  set_time_limit(120s)
+  tab = start_class("")
+  skip_ahead(tab, 1)
+  enter(tab, "F5 leaves")
+  skip_ahead(tab, 3)
+  enter(tab, "F5 comes back")
+  skip_ahead(tab, 6)
+  expect rows(tab).has("F5 5 2 5")
+}
+
+test "a late leader's share of the waiting goes to those who came on time" {
+  tab = start_class("?leaders=4&followers=4&step=1&minutes=18")
+  skip_ahead(tab, 1)
+  enter(tab, "A leader arrives")
+  skip_ahead(tab, 5)
+  expect rows(tab)[..5].map(row => row.words().list()[2]) == ["1", "1", "1", "1", "0"]
+}
+
+test "the largest class is listed whole" {
+  set_time_limit(120s)
+  listed = rows(start_class("?leaders=60&followers=60&minutes=3"))
+  expect listed.size == 120 and listed.last() == "F60 1 0 1"
+}
+
+test "on a phone, the countdown and a new circle's news stay in sight beside each pane" {
+  set_time_limit(120s)
+  tab = start_class("?minutes=9")
+  enter(tab, "L1 leaves")
+  enter(tab, "A follower arrives")
+  tab.click("Pause")
+  skip_ahead(tab, 1)
+  for _ in 0..6 { tab.click("A leader arrives") }
+  for (width, height) in [(320, 568), (390, 740), (740, 360)] {
+    tab.resize(width, height)
+    for (pane, content) in [
+      ("Circle", ".room"), ("Arrive or leave", ".entries fieldset"), ("So far", ".figures"),
+    ] {
+      tab.click(pane)
+      expect not tab.overflows_horizontally(css(content))
+      for selector in [".pane", ".countdown", ".news"] {
+        box = tab.bounding_box(css(selector))
+        expect box.y >= 0.0 and box.y + box.height <= F64(height)
+      }
+    }
+  }
+}
