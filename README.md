@@ -90,6 +90,10 @@ Where the ticket was open:
 - **Taking back an arrival renumbers nobody.** If F12 and F13 are to arrive and F12 is taken back,
   F13 stays F13, and the next newcomer is F12.
 - **A dancer has at most one entry at a change.** If they think better of it, it's taken back.
+- **An entry goes by the clock.** One that's made just after a round has begun, even before the screen
+  shows it, is for the change after that.
+- **A class that has had entries is still under way when it's paused and put back to round 1,** so it
+  keeps them, takes more and asks before it's closed.
 
 ## The rules, and what's proved
 

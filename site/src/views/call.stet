@@ -1,6 +1,5 @@
 // What the teacher would call out.
 import /site/src/rules/attendance { Attendance, Entry }
-import /site/src/rules/dancers { Dancer }
 import ./words { instruction, roll_call, who_sits_out }
 
 // Everyone is named, since the circle doesn't show who's new or who has gone.

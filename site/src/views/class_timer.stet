@@ -23,7 +23,7 @@ unique type ScreenHold {} cleanup Device.keep_awake(false)
 table Pane | title: Str {
   circle   | "Circle"
   entries  | "Arrive or leave"
-  so_far | "So far"
+  so_far   | "So far"
 }
 
 pub view ClassTimer(plan: Plan, on.close) {
@@ -31,6 +31,7 @@ pub view ClassTimer(plan: Plan, on.close) {
   var has_bell = true
   var pane = Pane.circle
   var attendance = Attendance(plan)
+  var has_had_entries = false
 
   // Why the last request was refused, and in which round.
   var refused: (Refusal, Size)? = none
@@ -41,7 +42,13 @@ pub view ClassTimer(plan: Plan, on.close) {
   live at = progress(plan.timing, @watch.elapsed_ms)
   live round = @at.round
   live lineup = @attendance.lineups[@round]
-  live phase = @watch.phase(plan.timing)
+
+  // A watch that's paused and put back to round 1 looks unstarted, but a class with entries isn't.
+  live phase: Phase = match @watch.phase(plan.timing) {
+    :ready if @has_had_entries => :paused
+    other => other
+  }
+
   live is_under_way = @phase is :running | :paused
   live seconds_in = plan.timing.round_seconds() - @at.seconds_left
   live has_gone_on = @at.round > 0 and @gone_back_to != @at.round
@@ -120,6 +127,7 @@ pub view ClassTimer(plan: Plan, on.close) {
 
   fn start_over() {
     @attendance = Attendance(plan)
+    @has_had_entries = false
     go_to(0)
   }
 
@@ -127,8 +135,13 @@ pub view ClassTimer(plan: Plan, on.close) {
   fn enter(request: Request) {
     catch_up()
     Device.prepare_bell()
+    @attendance.enter(@round, request) catch refusal {
+      @refused = (refusal, @round)
+      return
+    }
+
     @refused = none
-    @attendance.enter(@round, request) catch refusal { @refused = (refusal, @round) }
+    @has_had_entries = true
   }
 
   fn show(pane: Pane) {

@@ -134,6 +134,26 @@ test "the bell rings once at each change and at the end, unless it's off"
   expect Device.ring_bell.calls.size == 3
 }
 
+test "entries don't move the bell, or add one" with Device = QuietDevice {} {
+  tab = open_timer()
+  tab.click("Start")
+  tab.click("Arrive or leave")
+  wait(500ms)
+  for rung in 0..2 {
+    wait(19s)
+    tab.click("A leader arrives")
+    tab.click("A follower arrives")
+    tab.click("Take back: F12 arrives")
+    expect board(tab)[..2] == ["Round {rung + 1} of 3", "0:01"]
+    expect Device.ring_bell.calls.size == rung
+    wait(1s)
+    expect Device.ring_bell.calls.size == rung + 1
+  }
+
+  wait(1m)
+  expect Device.ring_bell.calls.map(call => call.args.is_final) == [false, false, true]
+}
+
 fn is_kept_awake() -> Bool { Device.keep_awake.calls.last()?.args.is_wanted else false }
 
 test "the screen is kept on only while the timer runs" with Device = QuietDevice {} {
@@ -264,9 +284,12 @@ test "a class that's under way asks for its sound at each press, and on each ret
   for control in [
     "Skip ahead a round",
     "Ring at each change",
+    "Arrive or leave",
     "Close the timer",
     "Keep going",
     "Go back a round",
+    "A leader arrives",
+    "Take back: L9 arrives",
     css(".buttons .primary"),
   ] {
     asked = Device.prepare_bell.calls.size

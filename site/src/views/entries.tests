@@ -175,3 +175,46 @@ test "no number goes past 60" {
   skip_ahead(tab, 1)
   expect called(tab)[0] == "L53 sits out."
 }
+
+test "closing the timer drops the entries, and none can be made until it's started again" {
+  tab = start_class("?leaders=1&followers=2&minutes=9")
+  enter(tab, "A leader arrives")
+  tab.click("Close the timer")
+  tab.click("End it")
+  tab.click("Run the class")
+  tab.click("Arrive or leave")
+  expect reasons(tab) == ["Nothing can be entered until the class has started."]
+  expect listed(tab) == [] and tab.is_disabled("A leader arrives")
+}
+
+test "going back to round 1 keeps the entries, even while paused and after the last dance" {
+  set_time_limit(120s)
+  tab = start_class("?leaders=1&followers=2&step=1&minutes=6")
+  tab.click("Pause")
+  enter(tab, "A leader arrives")
+  skip_ahead(tab, 1)
+  expect called(tab) == [
+    "Everyone dances.",
+    "New circle: L2 joins. F2 and L1 start at the top.",
+    "This is the last round.",
+  ]
+  skip_ahead(tab, 1)
+  go_back(tab, 1)
+  expect listed(tab) == ["L2 arrives in round 2"] and tab.is_visible("Resume")
+  tab.press("escape")
+  tab.click("Keep going")
+  tab.click("Take back: L2 arrives")
+  enter(tab, "F1 leaves")
+  expect listed(tab) == ["F1 leaves in round 2"]
+  skip_ahead(tab, 2)
+  tab.click("Start over")
+  expect listed(tab) == [] and tab.is_visible("Start")
+}
+
+test "everyone who joins is named, however many there are" {
+  set_time_limit(120s)
+  tab = start_class("?leaders=1&followers=1&minutes=6")
+  for _ in 0..10 { enter(tab, "A leader arrives") }
+  expect called(tab)[1]
+    == "Next: A new circle. L2, L3, L4, L5, L6, L7, L8, L9, L10 and L11 join. L2 and F1 start at the top."
+}
