@@ -59,8 +59,8 @@ export async function openTab(address, query, prelude = "") {
   await send("Page.addScriptToEvaluateOnNewDocument", { source: prelude }, sessionId)
   await send("Page.navigate", { url }, sessionId)
 
-  async function run(expression) {
-    const request = { expression, returnByValue: true, userGesture: true }
+  async function run(expression, { awaitPromise = false } = {}) {
+    const request = { expression, awaitPromise, returnByValue: true, userGesture: true }
     return (await send("Runtime.evaluate", request, sessionId))?.result.value
   }
 
