@@ -11,7 +11,8 @@ import ./new_circle { has_best_top, new_circle }
 import ./plan { Plan }
 import ./roster { Roster }
 import ./rotation { Step }
-import ./tally { Tally, tally_of }
+import ./tally { Tally, partners_in, tally_of }
+import ./timing { RoundCount, max_rounds }
 
 pub type Request = arrive(Role) | leave(Dancer) | come_back(Dancer) | take_back(Dancer)
 
@@ -28,12 +29,14 @@ pub data Entry { round: Size, dancer: Dancer, movement: Movement }
 
 // It has a lineup for every round of the practice, as if no more entries will come.
 pub type Attendance { pub readonly planned_step: Step, pub readonly lineups: List<Lineup> }
+  claim @lineups.size <= max_rounds
+  claim every round, lineup in @lineups { lineup.turns <= round }
   claim every round in 1..@lineups.size {
     follows(@lineups[..round], @lineups[round], @planned_step, @lineups.size - round)
   }
 
 // The same dancers go on by their step, and any others form a new circle.
-spec fn follows(past: [Lineup], next: Lineup, planned: Step, rounds_left: Size) -> Bool {
+spec fn follows(past: [Lineup], next: Lineup, planned: Step, rounds_left: RoundCount) -> Bool {
   require past.size > 0
 
   last = past[past.size - 1]
@@ -67,9 +70,18 @@ pub fn Attendance.is_new_circle(self, round: Int) -> Bool {
   0 < round < @lineups.size and @lineups[round].turns == 0
 }
 
+spec fn Attendance.is_in(self, dancer: Dancer, round: Int) -> Bool {
+  0 <= round < @lineups.size and @lineups[round].roster.has(dancer)
+}
+
+spec fn Attendance.is_used(self, dancer: Dancer, round: Int) -> Bool {
+  any earlier in 0..=round { @is_in(dancer, earlier) }
+}
+
 // Whether a dancer is in any round up to and including this one.
 pub fn Attendance.has_come(self, dancer: Dancer, round: Size) -> Bool {
   require round < @lineups.size
+  claim result == @is_used(dancer, round)
 
   @lineups[..round + 1].any(lineup => lineup.roster.has(dancer))
 }
@@ -89,9 +101,11 @@ pub data Standing { dancer: Dancer, has_left: Bool, tally: Tally }
 // How everyone has fared, up to and including this round.
 pub fn Attendance.so_far(self, round: Size) -> List<Standing> {
   require round < @lineups.size
+  claim never panics
   claim result.map(standing => standing.dancer) == @everyone_by(round)
   claim every standing in result {
     standing.tally.is_of(@lineups[..round + 1], standing.dancer)
+      and standing.tally.partners() == partners_in(@lineups[..round + 1], standing.dancer)
       and standing.has_left == not @is_in(standing.dancer, round)
   }
 
@@ -123,15 +137,13 @@ pub fn Attendance.entries_in(self, round: Size) -> List<Entry> {
 
 // The entries that are still to take effect.
 pub fn Attendance.entries_after(self, round: Size) -> List<Entry> {
-  claim every entry: Entry { result.has(entry) == (entry.round > round and @is_entry(entry)) }
+  claim every entry: Entry {
+    result.has(entry) == (entry.round > round and @is_entry(entry))
+  }
 
   var entries = List<Entry>()
   for later in round + 1..@lineups.size { entries.extend(@entries_in(later)) }
   entries
-}
-
-spec fn Attendance.is_in(self, dancer: Dancer, round: Int) -> Bool {
-  0 <= round < @lineups.size and @lineups[round].roster.has(dancer)
 }
 
 spec fn Attendance.is_entry(self, entry: Entry) -> Bool {
@@ -139,7 +151,7 @@ spec fn Attendance.is_entry(self, entry: Entry) -> Bool {
   0 < round < @lineups.size
     and @is_in(dancer, round - 1) == (movement == :leaves)
     and @is_in(dancer, round) == (movement != :leaves)
-    and @has_come(dancer, round - 1) == (movement != :arrives)
+    and @is_used(dancer, round - 1) == (movement != :arrives)
 }
 
 // Why nothing can be entered or taken back in this round, if that's so.
@@ -157,14 +169,51 @@ pub fn Attendance.obstacle(self, round: Size) -> Refusal? {
   none
 }
 
+spec fn Attendance.is_about(self, request: Request, round: Size, dancer: Dancer) -> Bool {
+  (is_here, will_be_here) = (@is_in(dancer, round), @is_in(dancer, round + 1))
+  match request {
+    :arrive(role) => dancer.role == role and @is_lowest_unused(dancer, round + 1)
+    :leave(who) => who == dancer and is_here and will_be_here
+    :come_back(who) =>
+      who == dancer and @is_used(dancer, round) and not is_here and not will_be_here
+    :take_back(who) => who == dancer and is_here != will_be_here
+  }
+}
+
+spec fn Attendance.is_lowest_unused(self, dancer: Dancer, round: Int) -> Bool {
+  0 <= dancer.index < 60
+    and not @is_used(dancer, round)
+    and every index in 0..dancer.index { @is_used(Dancer { ..dancer, index }, round) }
+}
+
+// It mustn't take the only dancer of a role out of the next round.
+spec fn Attendance.allows(self, request: Request, round: Size) -> Bool {
+  @obstacle(round) is none and any dancer: Dancer {
+    @is_about(request, round, dancer)
+      and @lineups[round + 1].roster.indexes(dancer.role) != [dancer.index]
+  }
+}
+
 // Makes an entry in the current round, or takes one back.
 pub fn Attendance.enter(edit self, round: Size, request: Request) {
+  claim never panics
   claim @lineups.size == old @lineups.size and @planned_step == old @planned_step
   claim every earlier in 0..min(round + 1, @lineups.size) {
     @lineups[earlier] == (old @lineups)[earlier]
   }
 
   claim if fails { identical(self, old self) }
+  claim succeeds == (old self).allows(request, round)
+
+  // From the next round on, just that one dancer has joined or left.
+  claim if succeeds {
+    every later in round + 1..@lineups.size {
+      every dancer: Dancer {
+        (@is_in(dancer, later) != (old self).is_in(dancer, round + 1))
+          == (old self).is_about(request, round, dancer)
+      }
+    }
+  }
 
   if @obstacle(round) is some(refusal) { fail refusal }
   dancer = @subject_of(request, round)
@@ -189,6 +238,9 @@ fn Attendance.subject_of(self, request: Request, round: Size) -> Dancer {
 
 fn Attendance.newcomer(self, role: Role, round: Size) -> Dancer? {
   require round < @lineups.size
+  claim every dancer: Dancer {
+    (result == dancer) == (dancer.role == role and @is_lowest_unused(dancer, round))
+  }
 
   for index in 0..max_headcount {
     if not @has_come(Dancer { role, index }, round) { return Dancer { role, index } }

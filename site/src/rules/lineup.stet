@@ -5,7 +5,8 @@
 import ./circle { Spot }
 import ./dancers { Dancer, Role }
 import ./roster { Roster }
-import ./rotation { Rotation, Step }
+import ./rotation { Rotation, Step, one_partner_or_one_waiting_spot }
+import ./timing { RoundCount }
 
 // `top` is how many movers have a lower number than the one who began at the top, and `turns` is
 // how many changes there have been since.
@@ -17,12 +18,16 @@ pub type Part = dances(partner: Dancer) | waits | away
 // The first round of a class as it's planned, in which everyone is their own seat.
 pub fn Lineup.new(rotation: Rotation) -> Lineup {
   require rotation.circle.couples() > 0
+  claim result.rotation() == rotation and result.turns == 0
+  claim every dancer: Dancer {
+    result.seat_of(dancer) == if rotation.circle.has(dancer) { some(dancer) } else { none }
+  }
 
   Lineup { roster: Roster(rotation.circle), step: rotation.step }
 }
 
 // The first rounds of this circle, while nobody joins or leaves.
-pub fn Lineup.onward(self, rounds: Size) -> List<Lineup> {
+pub fn Lineup.onward(self, rounds: RoundCount) -> List<Lineup> {
   claim result.size == rounds
   claim every turns, lineup in result { lineup == Lineup { ..self, turns } }
 
@@ -98,6 +103,12 @@ pub proof fn only_those_present_dance_or_wait(lineup: Lineup, dancer: Dancer, ot
   claim if lineup.roster.has(dancer) and other != dancer {
     (lineup.spot_of(other) == lineup.spot_of(dancer)) == (lineup.part_of(dancer) == :dances(other))
   }
+
+  // It's true of the seats, and no two dancers have the same one.
+  seat = lineup.seat_of(dancer) else return
+  one_partner_or_one_waiting_spot(lineup.rotation(), seat, lineup.turns)
+  other_seat = lineup.seat_of(other) else return
+  prove lineup.dancer_in(seat) == dancer and lineup.dancer_in(other_seat) == other
 }
 
 // Each role stands clockwise in the order of its numbers: the hosts from the top, at the spots that
@@ -107,10 +118,27 @@ pub proof fn each_role_stands_in_order(lineup: Lineup, role: Role, rank: Size) {
 
   spec circle = lineup.roster.circle()
   spec dancers = lineup.roster.dancers(role)
+  claim if rank > 0 { dancers[rank - 1].index < dancers[rank].index }
   claim if role == circle.hosts() { lineup.spot_of(dancers[rank]) == circle.home_of(rank) }
   claim if role == circle.movers() and rank > 0 {
     lineup.spot_of(dancers[rank - 1]) is some(before)
       and lineup.spot_of(dancers[rank]) is some(spot)
       and spot == (before + 1) % circle.size()
+  }
+
+  claim if role == circle.movers() and rank == lineup.top and lineup.turns == 0 {
+    lineup.spot_of(dancers[rank]) == 0
+  }
+}
+
+// Within a circle, what the teacher calls out is what happens.
+pub proof fn a_turn_moves_the_movers_by_the_step(lineup: Lineup, dancer: Dancer, turns: Size) {
+  require turns == lineup.turns + 1
+
+  spec circle = lineup.roster.circle()
+  spec places = if dancer.role == circle.movers() { lineup.step } else { 0 }
+  spec next = Lineup { ..lineup, turns }
+  claim if lineup.spot_of(dancer) is some(from) {
+    next.spot_of(dancer) is some(to) and to == (from + places) % circle.size()
   }
 }

@@ -17,7 +17,12 @@ pub fn regroup(
   in_order = present.sorted_by(dancer => dancer.index)
   leaders = in_order.filter(dancer => dancer.role == :leader)
   followers = in_order.filter(dancer => dancer.role == :follower)
-  (movers, hosts) = if leaders.size > followers.size { (leaders, followers) } else { (followers, leaders) }
+  (movers, hosts) = if leaders.size > followers.size {
+    (leaders, followers)
+  } else {
+    (followers, leaders)
+  }
+
   circle = Circle { leaders: leaders.size, followers: followers.size }
   walk = walk_through(untangled(Rotation { circle, step: planned }), rounds_left)
   choices = List.filled_by(movers.size, top => {
@@ -60,6 +65,7 @@ pub fn expect_same(lineup: Lineup, stands: [Stand]) {
   expect lineup.roster.everyone().size == stands.size + couples_of(stands).size
   for spot, stand in stands {
     expect lineup.dancer_in(lineup.rotation().mover_at(spot, lineup.turns)) == stand.mover
-    expect lineup.part_of(stand.mover) == if stand.host is some(host) { :dances(host) } else { :waits }
+    expect lineup.part_of(stand.mover)
+      == if stand.host is some(host) { :dances(host) } else { :waits }
   }
 }

@@ -55,10 +55,21 @@ pub fn Roster.toggled(self, dancer: Dancer) -> Roster? {
 
   var indexes = List<Int>()
   for index in 0..max_headcount {
+    invariant indexes.size <= index and (indexes.is_empty() or are_in_order(indexes))
+    invariant every other: Int {
+      indexes.has(other)
+        == (0 <= other < index and @indexes(dancer.role).has(other) != (other == dancer.index))
+    }
+
     if @indexes(dancer.role).has(index) != (index == dancer.index) { indexes.push(index) }
   }
 
-  if indexes.is_empty() { return none }
+  if indexes.is_empty() {
+    prove every index in @indexes(dancer.role) { index == dancer.index }
+    prove @indexes(dancer.role).first() == @indexes(dancer.role).last()
+    return none
+  }
+
   match dancer.role {
     :leader => Roster { ..self, leaders: indexes }
     :follower => Roster { ..self, followers: indexes }

@@ -3,12 +3,14 @@
 pub const max_practice_minutes = 180
 pub const min_partner_seconds = 10
 pub const max_partner_seconds = 1800
+pub const max_rounds = max_practice_minutes * 60 / min_partner_seconds
 
 // A suggested time per partner is a multiple of this, so that it's easy to say and to set.
 const pace_grain = 5
 
 pub type PracticeMinutes = Int where 1 <= it <= max_practice_minutes
 pub type PartnerSeconds = Int where min_partner_seconds <= it <= max_partner_seconds
+pub type RoundCount = Int where 0 <= it <= max_rounds
 
 pub data Timing { practice_minutes: PracticeMinutes, partner_seconds: PartnerSeconds }
 
