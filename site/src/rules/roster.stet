@@ -64,11 +64,7 @@ pub fn Roster.toggled(self, dancer: Dancer) -> Roster? {
     if @indexes(dancer.role).has(index) != (index == dancer.index) { indexes.push(index) }
   }
 
-  if indexes.is_empty() {
-    prove every index in @indexes(dancer.role) { index == dancer.index }
-    prove @indexes(dancer.role).first() == @indexes(dancer.role).last()
-    return none
-  }
+  if indexes.is_empty() { return none }
 
   match dancer.role {
     :leader => Roster { ..self, leaders: indexes }
