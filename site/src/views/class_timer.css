@@ -61,6 +61,11 @@ progress { width: 80% }
 label { margin-top: 1vmin; color: var(--on-stage) }
 
 @media (orientation: landscape) {
-  .room { grid-template: 1fr / minmax(0, 6fr) minmax(0, 5fr) }
+  .room { grid-template: 1fr / minmax(0, 6fr) minmax(17.5rem, 5fr) }
   .pane { max-height: 94dvh }
+}
+
+/* On a phone that's on its side, the tabs come up beside the button that closes the timer. */
+@media (orientation: landscape) and (width < 50rem) {
+  .board :global([role="tablist"]) { margin-inline-end: 2.5rem }
 }

@@ -8,7 +8,7 @@ fieldset { display: grid; align-content: start; gap: 0.5rem; min-height: 0; marg
 .pair { display: grid; grid-template-columns: repeat(2, minmax(0, 1fr)); gap: 0.5rem }
 button, select { min-height: 2.75rem; background-color: var(--stage-control); font-size: 1rem }
 .chooser { grid-template-columns: minmax(0, 1fr) 8.25rem }
-.pair button { padding-inline: 0.25rem }
+.pair button { padding-inline: 0.25rem; line-height: 1.1; white-space: normal }
 option { background: var(--stage) }
 .muted { color: var(--on-stage) }
 

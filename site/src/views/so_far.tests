@@ -68,8 +68,10 @@ test "on a phone, the countdown and a new circle's news stay in sight beside eac
   tab.click("Pause")
   skip_ahead(tab, 1)
   for _ in 0..6 { tab.click("A leader arrives") }
-  for (width, height) in [(320, 568), (390, 740), (740, 360)] {
+  for (width, height) in [(320, 568), (390, 740), (568, 320), (740, 360)] {
     tab.resize(width, height)
+    (last_tab, close) = (tab.bounding_box("So far"), tab.bounding_box("Close the timer"))
+    expect last_tab.x + last_tab.width <= close.x or last_tab.y >= close.y + close.height
     for (pane, content) in [
       ("Circle", ".room"), ("Arrive or leave", ".entries fieldset"), ("So far", ".figures"),
     ] {
