@@ -161,9 +161,10 @@ that's within its limits. A slip there would panic, and not give a wrong answer.
   step up to 13 with up to 12 in each role, and for generated classes. Partners, loops, the grid and
   the count of couples are compared with that model too.
 - That the timer takes entries only while a class is under way, gives them the clock's round, keeps
-  its countdown and bell, and drops them when it starts over or closes. So are the reason that it
-  gives for a refusal, the call for a new circle, and that both the countdown and that call are in
-  sight on a screen as small as 320 by 568. A call that names dozens of dancers needs scrolling there.
+  its countdown and bell, and drops them when it starts over or closes.
+- The reason that's given for a refusal, the call for a new circle, and that the countdown and that
+  call are in sight on a screen as small as 320 by 568. The buttons below them may need scrolling to
+  there, and so may the end of a call that names dozens of dancers.
 - That taking back a round's only entry leaves no trace. Random mixes of entries, taking back and
   going back are compared with a plain model, which keeps a list of entries, tries every mover at the
   top and walks the whole practice.
