@@ -69,9 +69,10 @@ It's written in Stet, whose pages are experimental. It has only been tried in Ch
   never alter the current round or an earlier one, the countdown, the bell or the number of rounds.
 - **Everyone keeps their number,** even while away, and a newcomer takes their role's lowest unused
   one. Whatever would need a number past 60 or leave a role empty is refused, with the reason.
-- **The new circle** is laid out as the page would lay out its counts. Its step is the planned one if
-  that's complete there, and otherwise the one that the page would offer. Each role stands clockwise
-  in the order of its numbers, and those who stay put begin at the top.
+- **The new circle** is laid out as the page would lay out its counts. Unless the teacher picks its
+  step, that's the planned one if it's complete there, and otherwise the one that the page would
+  offer. Each role stands clockwise in the order of its numbers, and those who stay put begin at the
+  top.
 - **The mover at the top** is the one that gives the fewest dancers who sit out on both sides of the
   change, then the fewest couples who stay together, then the fewest waits for whoever in the new
   circle waits most, then the most different couples, and then the lowest number. Waits and couples
@@ -94,6 +95,34 @@ Where the ticket was open:
   shows it, is for the change after that.
 - **A class that has had entries is still under way when it's paused and put back to round 1,** so it
   keeps them, takes more and asks before it's closed.
+
+## Picking the new circle's step
+
+- **While an entry is due at the next change,** "Arrive or leave" shows the new circle's step, and the
+  teacher can pick another, from 1 to 60 places. The mover at the top is chosen again for it, and the
+  "Next" call follows at once. A pick never alters the current round, an earlier one or the countdown.
+- **The pick stays** while other entries for that change are made or taken back. Taking back the last
+  one drops it. It's for that circle alone, so a later one gets its step from the plan.
+- **Like an entry,** it belongs to the round in which it takes effect, goes by the clock and can be
+  changed just when entries can. "Start over" and closing the timer drop it. The page and its address
+  keep the planned step.
+- **"Arrive or leave" gives way to "Circle"** when the class moves on into a new circle, unless that
+  would hide the reason for a refusal made in that same press.
+
+**A question for the owner: may a picked step be a trap?** The ticket allows any step from 1 to 60,
+but the one before says it must hold that every new circle's step is complete. That rule is kept:
+
+- **A step that would be a trap in the new circle can't be picked,** and the list of steps says so.
+- **If another entry makes the pick a trap,** the entry is still taken. The circle gets the step that
+  the page would offer in the pick's place, and "Arrive or leave" shows that one and says why. The
+  pick is used again if a further entry for that change, or taking one back, makes it complete.
+
+Where the ticket was open:
+
+- **A pick is a pick even if it's the step that the plan would give,** as when the teacher picks 3 and
+  then 2 again. It stays through other entries, as any other does.
+- **The class moves on** by the clock or by skipping ahead, even if a sleep takes it past the circle's
+  first round. Going back switches no tab, and "So far" is never switched away from.
 
 ## The rules, and what's proved
 
