@@ -10,11 +10,11 @@ import ./lineup { Lineup }
 import ./new_circle { has_best_top, new_circle }
 import ./plan { Plan }
 import ./roster { Roster }
-import ./rotation { Step }
+import ./rotation { Rotation, Step }
 import ./tally { Tally, partners_in, tally_of }
 import ./timing { RoundCount, max_rounds }
 
-pub type Request = arrive(Role) | leave(Dancer) | come_back(Dancer) | take_back(Dancer)
+pub type Request = arrive(Role) | leave(Dancer) | come_back(Dancer) | take_back(Dancer) | pick(Step)
 
 // A request is `out_of_date` if a change came between its being offered and its being made.
 pub type Refusal =
@@ -23,20 +23,29 @@ pub type Refusal =
   | no_number(Role)
   | role_empty(Role)
   | out_of_date
+  | no_new_circle
+  | trap(Step)
 
 pub type Movement = arrives | leaves | comes_back
 pub data Entry { round: Size, dancer: Dancer, movement: Movement }
 
-// It has a lineup for every round of the practice, as if no more entries will come.
-pub type Attendance { pub readonly planned_step: Step, pub readonly lineups: List<Lineup> }
+// It has a lineup for every round of the practice, as if no more entries will come. `picks` has the
+// steps that the teacher has picked, each under the first round of its circle.
+pub type Attendance {
+  pub readonly planned_step: Step,
+  pub readonly lineups: List<Lineup>,
+  pub readonly picks: Map<Int, Step> = Map(),
+}
   claim @lineups.size <= max_rounds
   claim every round, lineup in @lineups { lineup.turns <= round }
   claim every round in 1..@lineups.size {
-    follows(@lineups[..round], @lineups[round], @planned_step, @lineups.size - round)
+    wanted = @picks.get(round) else @planned_step
+    follows(@lineups[..round], @lineups[round], wanted, @lineups.size - round)
   }
+  claim every round, _ in @picks { 0 < round < @lineups.size and @lineups[round].turns == 0 }
 
 // The same dancers go on by their step, and any others form a new circle.
-spec fn follows(past: [Lineup], next: Lineup, planned: Step, rounds_left: RoundCount) -> Bool {
+spec fn follows(past: [Lineup], next: Lineup, wanted: Step, rounds_left: RoundCount) -> Bool {
   require past.size > 0
 
   last = past[past.size - 1]
@@ -46,13 +55,14 @@ spec fn follows(past: [Lineup], next: Lineup, planned: Step, rounds_left: RoundC
 
   next.turns == 0
     and is_complete(next.rotation())
-    and is_nearest_complete(next.rotation(), planned)
+    and is_nearest_complete(next.rotation(), wanted)
     and has_best_top(past, next, rounds_left)
 }
 
 pub fn Attendance.new(plan: Plan) -> Attendance {
   require plan.rotation.circle.couples() > 0
   claim result.planned_step == plan.rotation.step and result.lineups.size == plan.timing.rounds()
+  claim result.picks.is_empty()
   claim every turns, lineup in result.lineups {
     lineup == Lineup { ..Lineup(plan.rotation), turns }
   }
@@ -154,7 +164,7 @@ spec fn Attendance.is_entry(self, entry: Entry) -> Bool {
     and @is_used(dancer, round - 1) == (movement != :arrives)
 }
 
-// Why nothing can be entered or taken back in this round, if that's so.
+// Why nothing can be entered, taken back or picked in this round, if that's so.
 pub fn Attendance.obstacle(self, round: Size) -> Refusal? {
   claim never panics
   claim (result is none)
@@ -177,6 +187,7 @@ spec fn Attendance.is_about(self, request: Request, round: Size, dancer: Dancer)
     :come_back(who) =>
       who == dancer and @is_used(dancer, round) and not is_here and not will_be_here
     :take_back(who) => who == dancer and is_here != will_be_here
+    :pick(_) => false
   }
 }
 
@@ -186,15 +197,21 @@ spec fn Attendance.is_lowest_unused(self, dancer: Dancer, round: Int) -> Bool {
     and every index in 0..dancer.index { @is_used(Dancer { ..dancer, index }, round) }
 }
 
-// It mustn't take the only dancer of a role out of the next round.
+// A pick mustn't trap anyone, and an entry mustn't take a role's only dancer out of the next round.
 spec fn Attendance.allows(self, request: Request, round: Size) -> Bool {
-  @obstacle(round) is none and any dancer: Dancer {
+  if @obstacle(round) is not none { return false }
+  if request is :pick(step) {
+    return @is_new_circle(round + 1)
+      and is_complete(Rotation { circle: @lineups[round + 1].roster.circle(), step })
+  }
+
+  any dancer: Dancer {
     @is_about(request, round, dancer)
       and @lineups[round + 1].roster.indexes(dancer.role) != [dancer.index]
   }
 }
 
-// Makes an entry in the current round, or takes one back.
+// Makes an entry in the current round, takes one back or picks the step of the circle that's due.
 pub fn Attendance.enter(edit self, round: Size, request: Request) {
   claim never panics
   claim @lineups.size == old @lineups.size and @planned_step == old @planned_step
@@ -205,7 +222,7 @@ pub fn Attendance.enter(edit self, round: Size, request: Request) {
   claim if fails { identical(self, old self) }
   claim succeeds == (old self).allows(request, round)
 
-  // From the next round on, just that one dancer has joined or left.
+  // From the next round on, just that one dancer has joined or left, or nobody for a pick.
   claim if succeeds {
     every later in round + 1..@lineups.size {
       every dancer: Dancer {
@@ -216,9 +233,17 @@ pub fn Attendance.enter(edit self, round: Size, request: Request) {
   }
 
   if @obstacle(round) is some(refusal) { fail refusal }
+  if request is :pick(step) { return @pick(step, round) }
   dancer = @subject_of(request, round)
   roster = @lineups[round + 1].roster.toggled(dancer) else fail Refusal.role_empty(dancer.role)
-  @go_on_with(roster, round)
+  @go_on_with(roster, @picks.get(round + 1), round)
+}
+
+fn Attendance.pick(edit self, step: Step, round: Size) {
+  if not @is_new_circle(round + 1) { fail Refusal.no_new_circle }
+  roster = @lineups[round + 1].roster
+  if not is_complete(Rotation { circle: roster.circle(), step }) { fail Refusal.trap(step) }
+  @go_on_with(roster, step, round)
 }
 
 // The dancer whom a request would put into the next round, or take out of it.
@@ -249,8 +274,9 @@ fn Attendance.newcomer(self, role: Role, round: Size) -> Dancer? {
   none
 }
 
-// Lays out the rounds after this one. If the last entry was taken back, the old circle goes on.
-fn Attendance.go_on_with(edit self, roster: Roster, round: Size) {
+// Lays out the rounds after this one. If the last entry was taken back, the old circle goes on,
+// and the pick is dropped.
+fn Attendance.go_on_with(edit self, roster: Roster, pick: Step?, round: Size) {
   require round + 1 < @lineups.size
 
   (past, now) = (@lineups[..round + 1], @lineups[round])
@@ -258,9 +284,14 @@ fn Attendance.go_on_with(edit self, roster: Roster, round: Size) {
   next = if roster == now.roster {
     Lineup { ..now, turns: now.turns + 1 }
   } else {
-    new_circle(past, roster, @planned_step, rounds_left)
+    new_circle(past, roster, pick else @planned_step, rounds_left)
   }
 
   @lineups =
     past + List.filled_by(rounds_left, later => Lineup { ..next, turns: next.turns + later })
+  if next.turns == 0 and pick is some(step) {
+    @picks[round + 1] = step
+  } else {
+    _ = @picks.swap_remove(round + 1)
+  }
 }

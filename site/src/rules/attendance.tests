@@ -1,7 +1,6 @@
 import random
 import ./dancers { follower, leader }
 import ./regrouping { couples_of, expect_same, regroup, sitting_out }
-import ./rotation { Rotation }
 import ./tally { tally_of }
 import ./timing { Timing }
 import ./walkthrough { Stand, walk_through }
@@ -39,8 +38,54 @@ test "the number of someone who has left isn't given to a newcomer, even at the 
   class.enter(1, :come_back(follower(0)))
 }
 
-// The model keeps a list of entries, as the teacher would, and works out all else from round 1.
-type Model { plan: Plan, entries: List<Entry> = [] }
+test "a step that would trap people is refused, and so is one for no new circle" {
+  var class = Attendance(class_of(8, 11, 2, 10))
+  expect class.enter(2, :pick(3)) fails Refusal.no_new_circle
+  class.enter(2, :arrive(:follower))
+  before = copy class
+  step: Step = each(2, 3, 12, 60)
+  expect class.enter(2, :pick(step)) fails Refusal.trap(step)
+  expect class.enter(1, :pick(5)) fails Refusal.due_later(3)
+  expect class.enter(3, :pick(5)) fails Refusal.no_new_circle
+  expect class == before
+}
+
+test "a pick that another entry makes a trap gives way, until it's complete again" {
+  var class = Attendance(class_of(8, 11, 2, 10))
+  class.enter(2, :arrive(:leader))
+  class.enter(2, :pick(8))
+  picked = copy class
+  class.enter(2, :arrive(:follower))
+  expect class.lineups[3].step == 7
+  class.enter(2, :take_back(follower(11)))
+  expect class == picked and class.lineups[3].step == 8
+}
+
+test "a pick stays even if it was the step that the plan gave" {
+  var class = Attendance(class_of(8, 11, 2, 10))
+  class.enter(2, :arrive(:follower))
+  expect class.lineups[3].step == 1
+  class.enter(2, :pick(1))
+  class.enter(2, :arrive(:follower))
+  expect class.lineups[3].step == 1
+}
+
+test "a picked circle goes on as it was, once the only entry for the next is taken back" {
+  var class = Attendance(class_of(8, 11, 2, 10))
+  class.enter(2, :arrive(:leader))
+  class.enter(2, :pick(3))
+  picked = copy class
+  class.enter(3, :leave(leader(0)))
+  expect class.lineups[4].step == 2
+  class.enter(3, :pick(5))
+  class.enter(3, :take_back(leader(0)))
+  expect class == picked and class.lineups[4].step == 3
+}
+
+// The model keeps lists of entries and picks, as the teacher would, and works out all else from
+// round 1.
+type Model { plan: Plan, entries: List<Entry> = [], picks: List<Pick> = [] }
+data Pick { round: Int, step: Step }
 
 fn Model.present_in(self, round: Int) -> List<Dancer> {
   var present = Role.all.flat_map(role => @plan.rotation.circle.dancers(role))
@@ -86,6 +131,11 @@ fn Model.after(self, request: Request, now: Size) -> Model? {
     :take_back(dancer) => {
       if not listed.has(dancer) { return none }
       next.entries.retain(entry => entry.round != round or entry.dancer != dancer)
+      if listed.size == 1 { next.picks.retain(pick => pick.round != round) }
+    }
+    :pick(step) => {
+      if listed.is_empty() or not everyone_would_meet(@present_in(round), step) { return none }
+      next.picks.push(Pick { round, step })
     }
   }
 
@@ -93,30 +143,39 @@ fn Model.after(self, request: Request, now: Size) -> Model? {
   next
 }
 
+fn everyone_would_meet(present: [Dancer], step: Step) -> Bool {
+  leaders = present.count(dancer => dancer.role == :leader)
+  circle = Circle { leaders, followers: present.size - leaders }
+  walk = walk_through(Rotation { circle, step }, present.size)
+  Set.of(walk.flat_map(stands => couples_of(stands))).size == circle.leaders * circle.followers
+}
+
 fn Model.practice(self) -> List<List<Stand>> {
   rounds = @plan.timing.rounds()
   var practice = walk_through(@plan.rotation, rounds)
   for round in 1..rounds {
     if @entries.any(entry => entry.round == round) {
-      practice = regroup(practice[..round], @present_in(round), @plan.rotation.step, rounds - round)
+      step = @picks.last_where(pick => pick.round == round)?.step else @plan.rotation.step
+      practice = regroup(practice[..round], @present_in(round), step, rounds - round)
     }
   }
 
   practice
 }
 
-test "any mix of entries, taking back and going back agrees with the model" {
+test "any mix of entries, picks, taking back and going back agrees with the model" {
   set_time_limit(120s)
   var dice = random.new(each(0..150)), round: Size = 0
   plan = class_of(1 + dice.below(6), 1 + dice.below(6), 1 + dice.below(14), 1 + dice.below(14))
   var class = Attendance(plan), model = Model { plan }
-  for _ in 0..40 {
+  for _ in 0..50 {
     dancer = Dancer { role: Role.all[dice.below(2)], index: dice.below(7) }
-    request: Request = match dice.below(16) {
+    request: Request = match dice.below(20) {
       0 => :arrive(dancer.role)
       1..=3 => :leave(dancer)
       4..=7 => :come_back(dancer)
       8..=10 => :take_back(dancer)
+      11..=14 => :pick(1 + dice.below(60))
       else => {
         round = (round + if dice.below(4) == 0 { -1 } else { 1 }).clamp(0, plan.timing.rounds() - 1)
         continue
@@ -139,6 +198,7 @@ fn expect_agreement(class: Attendance, model: Model) {
   expect class.lineups.size == practice.size
   for round, stands in practice {
     expect_same(class.lineups[round], stands)
+    expect class.picks.get(round) == model.picks.last_where(pick => pick.round == round)?.step
     due = model.entries.filter(entry => entry.round == round)
     expect class.entries_in(round).sorted_by(it => it.dancer.tag())
       == due.sorted_by(it => it.dancer.tag())

@@ -144,20 +144,21 @@ fn count_couples(first: Lineup, so_far: Tallies, ahead: Tallies) -> Size {
   count
 }
 
-// The first round of the circle that follows the `past` rounds.
+// The first round of the circle that follows the `past` rounds. The step that's `wanted` is the
+// teacher's pick, or else the planned one.
 pub fn new_circle(
   past: [Lineup],
   roster: Roster,
-  planned: Step,
+  wanted: Step,
   rounds_left: RoundCount,
 ) -> Lineup {
   require 0 < past.size <= max_rounds
   claim never panics
   claim result.roster == roster and result.turns == 0
-  claim is_complete(result.rotation()) and is_nearest_complete(result.rotation(), planned)
+  claim is_complete(result.rotation()) and is_nearest_complete(result.rotation(), wanted)
   claim has_best_top(past, result, rounds_left)
 
-  rotation = untangled(Rotation { circle: roster.circle(), step: planned })
+  rotation = untangled(Rotation { circle: roster.circle(), step: wanted })
   (so_far, ahead) = (Tallies(past), Tallies(Lineup(rotation).onward(rounds_left)))
   var best = Lineup { roster, step: rotation.step }
   var best_score = score_of(past, best, so_far, ahead)

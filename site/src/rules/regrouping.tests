@@ -11,7 +11,7 @@ import ./walkthrough { Stand, walk_through }
 pub fn regroup(
   past: List<List<Stand>>,
   present: [Dancer],
-  planned: Step,
+  wanted: Step,
   rounds_left: Int,
 ) -> List<List<Stand>> {
   in_order = present.sorted_by(dancer => dancer.index)
@@ -24,7 +24,7 @@ pub fn regroup(
   }
 
   circle = Circle { leaders: leaders.size, followers: followers.size }
-  walk = walk_through(untangled(Rotation { circle, step: planned }), rounds_left)
+  walk = walk_through(untangled(Rotation { circle, step: wanted }), rounds_left)
   choices = List.filled_by(movers.size, top => {
     ring = movers[top..] + movers[..top]
     past + walk.map(stands => stands.map(stand => Stand {

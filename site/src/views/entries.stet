@@ -2,6 +2,7 @@
 import /site/src/rules/attendance { Attendance, Entry, Movement, Refusal, Request }
 import /site/src/rules/dancers { Dancer, Role, max_headcount }
 import /site/src/rules/stopwatch { Phase }
+import ./words { places }
 
 table verb(movement: Movement) -> Str {
   :arrives    => "arrives"
@@ -17,6 +18,8 @@ fn reason(refusal: Refusal) -> Text {
       "There's no number left for a new {role.name}. They stop at {role.initial}{max_headcount}."
     :role_empty(role) => "That would leave no {role.plural}."
     :out_of_date => "The round has changed, and that entry has already taken effect."
+    :no_new_circle => "The round has changed, so it's too late to pick that circle's step."
+    :trap(step) => "Moving {places(step)} would trap people in small loops."
   }
 }
 
