@@ -1,7 +1,8 @@
-// Where the teacher enters who arrives, leaves or comes back.
+// Where the teacher enters who arrives, leaves or comes back, and picks the new circle's step.
 import /site/src/rules/attendance { Attendance, Entry, Movement, Refusal, Request }
 import /site/src/rules/dancers { Dancer, Role, max_headcount }
 import /site/src/rules/stopwatch { Phase }
+import ./step_picker { StepPicker }
 import ./words { places }
 
 table verb(movement: Movement) -> Str {
@@ -60,6 +61,13 @@ pub view Entries(
         <Chooser dancers={@present} movement={:leaves} on.choose={on.enter(:leave(value))}/>
         if not @away.is_empty() {
           <Chooser dancers={@away} movement={:comes_back} on.choose={on.enter(:come_back(value))}/>
+        }
+        if attendance.is_new_circle(round + 1) {
+          <StepPicker
+            rotation={attendance.lineups[round + 1].rotation()}
+            picked={attendance.picks.get(round + 1)}
+            on.pick={on.enter(:pick(value))}
+          />
         }
         if @due.is_empty() { <p class="muted">"Nobody is due to arrive or leave."</p> }
         <ul aria-label="Entries">

@@ -25,6 +25,8 @@ pub fn enter(tab: BrowserTab, entry: Str) {
   tab.click(entry)
 }
 
+pub fn pick(tab: BrowserTab, step: Int) { tab.type("New circle's step", "{step}") }
+
 pub fn listed(tab: BrowserTab) -> List<Text> { tab.texts(css(".entries li span")) }
 
 pub fn reasons(tab: BrowserTab) -> List<Text> { tab.texts(css(".entries .alert")) }
