@@ -80,6 +80,15 @@ pub fn Attendance.is_new_circle(self, round: Int) -> Bool {
   0 < round < @lineups.size and @lineups[round].turns == 0
 }
 
+// Whether going from one round to another takes the class on into a new circle, even if it skips
+// that circle's first round. Going back never does.
+pub fn Attendance.goes_into_new_circle(self, from: Size, to: Size) -> Bool {
+  require to < @lineups.size
+  claim result == any round in from + 1..=to { @is_new_circle(round) }
+
+  to - @lineups[to].turns > from
+}
+
 spec fn Attendance.is_in(self, dancer: Dancer, round: Int) -> Bool {
   0 <= round < @lineups.size and @lineups[round].roster.has(dancer)
 }

@@ -82,6 +82,16 @@ test "a picked circle goes on as it was, once the only entry for the next is tak
   expect class == picked and class.lineups[4].step == 3
 }
 
+test "the class goes into a new circle even if it skips its first round, but never by going back" {
+  var class = Attendance(class_of(8, 11, 2, 10))
+  class.enter(2, :leave(leader(0)))
+  class.enter(3, :come_back(leader(0)))
+  for (from, to) in [(2, 3), (3, 4), (0, 9)] { expect class.goes_into_new_circle(from, to) }
+  for (from, to) in [(0, 2), (3, 3), (4, 9), (4, 3), (3, 2)] {
+    expect not class.goes_into_new_circle(from, to)
+  }
+}
+
 // The model keeps lists of entries and picks, as the teacher would, and works out all else from
 // round 1.
 type Model { plan: Plan, entries: List<Entry> = [], picks: List<Pick> = [] }

@@ -54,11 +54,17 @@ pub view ClassTimer(plan: Plan, on.close) {
   live has_gone_on = @at.round > 0 and @gone_back_to != @at.round
   live is_changing = @phase == :running and @has_gone_on and @seconds_in < change_seconds
 
+  // Dancers need the drawing to find their new places.
+  fn show_any_new_circle(since: Size) {
+    if @pane == :entries and @attendance.goes_into_new_circle(since, @round) { @pane = :circle }
+  }
+
   // Several tasks call this, and any may be the one that ends the class.
   fn catch_up() {
     if @phase != :running { return }
-    before_ms = @watch.elapsed_ms
+    (before_ms, round_before) = (@watch.elapsed_ms, @round)
     @watch.catch_up(Clock.now().ms())
+    show_any_new_circle(round_before)
     if @has_bell and is_bell_due(plan.timing, before_ms, @watch.elapsed_ms) {
       Device.ring_bell(@at.is_finished())
     }
@@ -115,14 +121,18 @@ pub view ClassTimer(plan: Plan, on.close) {
 
   fn start_or_pause() {
     Device.prepare_bell()
+    round_before = @round
     @watch.toggle(Clock.now().ms())
+    show_any_new_circle(round_before)
   }
 
   fn go_to(round: Size) {
     Device.prepare_bell()
-    @gone_back_to = if round < @at.round { round } else { none }
+    round_before = @round
+    @gone_back_to = if round < round_before { round } else { none }
     @refused = none
     @watch.set(round * plan.timing.round_seconds() * 1000, Clock.now().ms())
+    show_any_new_circle(round_before)
   }
 
   fn start_over() {
@@ -137,6 +147,9 @@ pub view ClassTimer(plan: Plan, on.close) {
     Device.prepare_bell()
     @attendance.enter(@round, request) catch refusal {
       @refused = (refusal, @round)
+
+      // Catching up may have switched to the circle, which would hide the reason.
+      @pane = :entries
       return
     }
 
@@ -144,7 +157,9 @@ pub view ClassTimer(plan: Plan, on.close) {
     @has_had_entries = true
   }
 
+  // It catches up first, so that a change which has already come doesn't undo the teacher's choice.
   fn show(pane: Pane) {
+    catch_up()
     if @is_under_way { Device.prepare_bell() }
     @pane = pane
   }

@@ -137,10 +137,10 @@ test "the bell rings once at each change and at the end, unless it's off"
 test "entries don't move the bell, or add one" with Device = QuietDevice {} {
   tab = open_timer()
   tab.click("Start")
-  tab.click("Arrive or leave")
   wait(500ms)
   for rung in 0..2 {
     wait(19s)
+    tab.click("Arrive or leave")
     tab.click("A leader arrives")
     tab.click("A follower arrives")
     tab.click("Take back: F12 arrives")

@@ -67,7 +67,7 @@ test "on a phone, the countdown and a new circle's news stay in sight beside eac
   enter(tab, "A follower arrives")
   tab.click("Pause")
   skip_ahead(tab, 1)
-  for _ in 0..6 { tab.click("A leader arrives") }
+  for _ in 0..6 { enter(tab, "A leader arrives") }
   for (width, height) in [(320, 568), (390, 740), (568, 320), (740, 360)] {
     tab.resize(width, height)
     (last_tab, close) = (tab.bounding_box("So far"), tab.bounding_box("Close the timer"))

@@ -27,9 +27,15 @@ pub fn enter(tab: BrowserTab, entry: Str) {
 
 pub fn pick(tab: BrowserTab, step: Int) { tab.type("New circle's step", "{step}") }
 
-pub fn listed(tab: BrowserTab) -> List<Text> { tab.texts(css(".entries li span")) }
+pub fn listed(tab: BrowserTab) -> List<Text> {
+  tab.click("Arrive or leave")
+  tab.texts(css(".entries li span"))
+}
 
-pub fn reasons(tab: BrowserTab) -> List<Text> { tab.texts(css(".entries .alert")) }
+pub fn reasons(tab: BrowserTab) -> List<Text> {
+  tab.click("Arrive or leave")
+  tab.texts(css(".entries .alert"))
+}
 
 pub fn time_shown(tab: BrowserTab) -> List<Text> { tab.texts(css(".board :is(h2, .countdown)")) }
 
