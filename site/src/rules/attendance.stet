@@ -6,7 +6,7 @@ import ./advice { is_nearest_complete }
 import ./circle { Circle }
 import ./cycle { is_complete }
 import ./dancers { Dancer, Role, max_headcount }
-import ./lineup { Lineup }
+import ./lineup { Lineup, a_turn_moves_the_movers_by_the_step }
 import ./new_circle { has_best_top, new_circle }
 import ./plan { Plan }
 import ./roster { Roster }
@@ -83,10 +83,13 @@ pub fn Attendance.is_new_circle(self, round: Int) -> Bool {
 // Whether going from one round to another takes the class on into a new circle, even if it skips
 // that circle's first round. Going back never does.
 pub fn Attendance.goes_into_new_circle(self, from: Size, to: Size) -> Bool {
-  require to < @lineups.size
   claim result == any round in from + 1..=to { @is_new_circle(round) }
 
-  to - @lineups[to].turns > from
+  for round in from + 1..=to {
+    if @is_new_circle(round) { return true }
+  }
+
+  false
 }
 
 spec fn Attendance.is_in(self, dancer: Dancer, round: Int) -> Bool {
@@ -241,6 +244,22 @@ pub fn Attendance.enter(edit self, round: Size, request: Request) {
     }
   }
 
+  // A pick is the step from the next round on. It's kept until the last entry for that change goes,
+  // and no other circle's pick is touched.
+  claim if succeeds and request is :pick(step) {
+    @picks.get(round + 1) == step
+      and every later in round + 1..@lineups.size { @lineups[later].step == step }
+  }
+
+  claim if request is not :pick(_) {
+    @picks.get(round + 1)
+      == if @is_new_circle(round + 1) { (old @picks).get(round + 1) } else { none }
+  }
+
+  claim every other: Int {
+    other == round + 1 or @picks.get(other) == (old @picks).get(other)
+  }
+
   if @obstacle(round) is some(refusal) { fail refusal }
   if request is :pick(step) { return @pick(step, round) }
   dancer = @subject_of(request, round)
@@ -249,6 +268,8 @@ pub fn Attendance.enter(edit self, round: Size, request: Request) {
 }
 
 fn Attendance.pick(edit self, step: Step, round: Size) {
+  proved require @obstacle(round) is none
+
   if not @is_new_circle(round + 1) { fail Refusal.no_new_circle }
   roster = @lineups[round + 1].roster
   if not is_complete(Rotation { circle: roster.circle(), step }) { fail Refusal.trap(step) }
@@ -287,7 +308,9 @@ fn Attendance.newcomer(self, role: Role, round: Size) -> Dancer? {
 // and the pick is dropped.
 fn Attendance.go_on_with(edit self, roster: Roster, pick: Step?, round: Size) {
   require round + 1 < @lineups.size
+  proved require @obstacle(round) is none
 
+  prove every first, _ in @picks { first <= round + 1 }
   (past, now) = (@lineups[..round + 1], @lineups[round])
   rounds_left = @lineups.size - past.size
   next = if roster == now.roster {
@@ -303,4 +326,26 @@ fn Attendance.go_on_with(edit self, roster: Roster, pick: Step?, round: Size) {
   } else {
     _ = @picks.swap_remove(round + 1)
   }
+}
+
+// A circle has one step for as long as it lasts. So the step of its `first` round, which is shown
+// while it's due, is the one that's called in each of its rounds, and that its dancers move by.
+pub proof fn a_circle_moves_by_its_step(
+  class: Attendance,
+  first: Size,
+  round: Size,
+  dancer: Dancer,
+) {
+  require first < round < class.lineups.size
+  require every later in first + 1..=round { not class.is_new_circle(later) }
+
+  spec shown = class.lineups[first].rotation()
+  spec places = if dancer.role == shown.circle.movers() { shown.step } else { 0 }
+  claim class.lineups[round].rotation() == shown
+  claim if class.lineups[round - 1].spot_of(dancer) is some(from) {
+    class.lineups[round].spot_of(dancer) is some(to) and to == (from + places) % shown.circle.size()
+  }
+
+  if round - 1 > first { a_circle_moves_by_its_step(class, first, round - 1, dancer) }
+  a_turn_moves_the_movers_by_the_step(class.lineups[round - 1], dancer, class.lineups[round].turns)
 }

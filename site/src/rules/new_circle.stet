@@ -146,12 +146,7 @@ fn count_couples(first: Lineup, so_far: Tallies, ahead: Tallies) -> Size {
 
 // The first round of the circle that follows the `past` rounds. The step that's `wanted` is the
 // teacher's pick, or else the planned one.
-pub fn new_circle(
-  past: [Lineup],
-  roster: Roster,
-  wanted: Step,
-  rounds_left: RoundCount,
-) -> Lineup {
+pub fn new_circle(past: [Lineup], roster: Roster, wanted: Step, rounds_left: RoundCount) -> Lineup {
   require 0 < past.size <= max_rounds
   claim never panics
   claim result.roster == roster and result.turns == 0
