@@ -147,11 +147,22 @@ pub fn Attendance.entries_in(self, round: Size) -> List<Entry> {
 
   if not @is_new_circle(round) { return [] }
   (before, after) = (@lineups[round - 1].roster, @lineups[round].roster)
-  joining = after.everyone().filter(dancer => not before.has(dancer)).map(dancer => Entry {
+  coming = after.everyone().filter(dancer => not before.has(dancer))
+  joining = coming.map(dancer => Entry {
     round,
     dancer,
     movement: if @has_come(dancer, round - 1) { :comes_back } else { :arrives },
   })
+
+  prove every entry: Entry {
+    if entry.round == round and @is_entry(entry) and entry.movement != :leaves {
+      joining.has(entry)
+    }
+  } by {
+    if coming.find(entry.dancer) is some(at) {
+      prove joining[at].dancer == entry.dancer and @is_entry(joining[at])
+    }
+  }
 
   leaving = before.everyone().filter(dancer => not after.has(dancer))
   joining + leaving.map(dancer => Entry { round, dancer, movement: :leaves })
