@@ -358,5 +358,7 @@ pub proof fn a_circle_moves_by_its_step(
   }
 
   if round - 1 > first { a_circle_moves_by_its_step(class, first, round - 1, dancer) }
+
+  // The round before has that step too, and this one is a turn on from it.
   a_turn_moves_the_movers_by_the_step(class.lineups[round - 1], dancer, class.lineups[round].turns)
 }
