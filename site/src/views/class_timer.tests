@@ -134,7 +134,7 @@ test "the bell rings once at each change and at the end, unless it's off"
   expect Device.ring_bell.calls.size == 3
 }
 
-test "entries don't move the bell, or add one" with Device = QuietDevice {} {
+test "entries and picks don't move the bell, or add one" with Device = QuietDevice {} {
   tab = open_timer()
   tab.click("Start")
   wait(500ms)
@@ -144,6 +144,7 @@ test "entries don't move the bell, or add one" with Device = QuietDevice {} {
     tab.click("A leader arrives")
     tab.click("A follower arrives")
     tab.click("Take back: F12 arrives")
+    tab.type("New circle's step", "5")
     expect board(tab)[..2] == ["Round {rung + 1} of 3", "0:01"]
     expect Device.ring_bell.calls.size == rung
     wait(1s)
