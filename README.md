@@ -11,7 +11,8 @@ who meets whom and who sits out.
 - **Look further down** for every step side by side, the round in which each couple meets, and each
   dancer's partners and rest.
 - **Run the class** from a full-screen timer that rings at each change. It carries on as dancers
-  arrive, leave and come back, and shows how each has fared so far.
+  arrive, leave and come back, lets the teacher pick each new circle's step, and shows how each dancer
+  has fared so far.
 
 The class is kept in the address, so a link or a bookmark brings it back. There's no server,
 and the built site works from any folder of a static host.
@@ -156,18 +157,20 @@ step that the page accepts. The first three are the brief's.
 The functions that work out these figures are also proved never to panic, apart from the
 stopwatch's own sums, which a clock that's wrong by millions of years could overflow.
 
-These are proved for a class that's being run, whatever is entered or taken back, and in whichever
-rounds. The first three are the ones that the owner said must hold.
+These are proved for a class that's being run, whatever is entered, taken back or picked, and in
+whichever rounds. The first four are the ones that the owner said must hold.
 
 | Rule | Where |
 |-|-|
 | In every round, each dancer who's present has exactly one partner or one waiting spot, and nobody who's away has either. | lineup.stet |
-| Making an entry or taking it back never alters the current round, an earlier one or the number of rounds. It never panics, and one that's refused alters nothing. | attendance.stet |
-| Every new circle's step is complete, and is the planned one or else the one that would be offered. No other mover at the top would do better by the list, counted over every round of the practice. | attendance.stet, new_circle.stet |
+| Making an entry, taking it back or picking a step never alters the current round, an earlier one or the number of rounds. It never panics, and one that's refused alters nothing. | attendance.stet |
+| Every new circle's step is complete. It's the teacher's pick, or the planned step if there's no pick, or else the one that would be offered in place of that. No other mover at the top would do better by the list, counted over every round of the practice. | attendance.stet, new_circle.stet |
+| A circle keeps the step of its first round for as long as it lasts, and its movers go on by that step at each change. That the timer shows and calls this step is only tested. | attendance.stet |
+| A pick that's accepted is the step from the next round on, and puts nobody in or out. It's kept through other entries for that change, is dropped with the last of them, and counts for no other circle. It's refused just when entries are closed, no entry is due at the next change, or it would be a trap. | attendance.stet |
 | There's a new circle just when the dancers differ from the round before. At any other change, the movers go on by the step and the others stay put. | attendance.stet, lineup.stet |
 | Each role stands clockwise in the order of its numbers, and those who stay put have the spots that the page would give them. The couple who are named as at the top are there, and those who are listed as sitting out are just those who wait. | lineup.stet |
 | An entry puts just its own dancer in or out, from the next round on. A newcomer has the lowest number that nobody in their role has had or is due to have, so never that of someone who has left. | attendance.stet |
-| No role is ever empty, and no number is past 60. A request is refused only for that, in the last round, while an entry is due later than the next round, or if it doesn't apply, as when the dancer has already left. | roster.stet, attendance.stet |
+| No role is ever empty, and no number is past 60. An entry, or taking one back, is refused only for that, in the last round, while an entry is due later than the next round, or if it doesn't apply, as when the dancer has already left. | roster.stet, attendance.stet |
 | The entries that are listed are just the arrivals, leavings and returns that are still to come. | attendance.stet |
 | "So far" has just those who have come by the current round, and marks those who aren't in it. Its dances, waits and different partners are those of the rounds up to and including it, and a round away is neither a dance nor a wait. | attendance.stet, tally.stet |
 
@@ -189,16 +192,19 @@ that's within its limits. A slip there would panic, and not give a wrong answer.
   compared with a plain model that walks the dancers round one place at a time, for every complete
   step up to 13 with up to 12 in each role, and for generated classes. Partners, loops, the grid and
   the count of couples are compared with that model too.
-- That the timer takes entries only while a class is under way, gives them the clock's round, keeps
-  its countdown and bell, and drops them when it starts over or closes.
+- That the timer takes entries and picks only while a class is under way, gives them the clock's
+  round, keeps its countdown and bell, and drops them when it starts over or closes.
+- The list of steps, its marking of traps, and the note when a pick has given way.
+- The switch to "Circle", by the clock, by skipping, and in a press that comes just after a change.
 - The reason that's given for a refusal, the call for a new circle, and that the countdown and that
   call are in sight on a screen as small as 320 by 568. The buttons below them may need scrolling to
   there, and so may the end of a call that names dozens of dancers.
-- That taking back a round's only entry leaves no trace. Random mixes of entries, taking back and
-  going back are compared with a plain model, which keeps a list of entries, tries every mover at the
-  top and walks the whole practice.
-- That entries don't stall the timer. test/many_entries.mjs makes them early, midway and late in 1,080
-  rounds of 60 by 60, and fails if a press takes a second. The slowest takes about 0.1 s on a desktop.
+- That taking back a round's only entry leaves no trace. Random mixes of entries, picks, taking back
+  and going back are compared with a plain model, which keeps lists of entries and picks, tries every
+  mover at the top and walks the whole practice.
+- That entries and picks don't stall the timer. test/many_entries.mjs makes them early, midway and
+  late in 1,080 rounds of 60 by 60, and fails if a press takes a second. The slowest takes about 0.1 s
+  on a desktop.
 - The offer of 1 place, when a complete step strings waits together.
 - Reading and writing times such as "2:30", refusing "2.30", and keeping the class in the address.
 - That nothing but the timer's own controls changes the class while it's open, and that Escape asks
@@ -224,7 +230,7 @@ dialog, tabs and toasts widgets. It leaves these:
   nothing to sort or search, so it's a plain `<table>`.
 - **A dialog or a sheet for entries and "So far".** Either would cover the countdown or put its
   buttons out of reach, so they're tabs that take the circle's place.
-- **widgets/combobox for choosing who leaves.** Its keyboard would cover a phone's countdown, so it's
-  a plain `<select>`, as the spotlight's is.
+- **widgets/combobox for choosing who leaves, or a step.** Its keyboard would cover a phone's
+  countdown, so each is a plain `<select>`, as the spotlight's is.
 - **widgets/shortcuts and widgets/tooltips.** Every control is a labeled field or button that the
   keyboard already reaches, and nothing is kept for hovering.
