@@ -127,8 +127,12 @@ Where the ticket was open:
 
 ## The rules, and what's proved
 
-The rules are in site/src/rules, which has no vars or views. These are proved for every class and
-step that the page accepts. The first three are the brief's.
+**The proofs cover the working out, in site/src/rules, and not the screen.** That the page asks about
+the right dancer and round, and shows or calls the answer in the right place, is only tested. So is
+what the timer does at each press and tick: reading the clock, ringing, and asking before it closes.
+
+These are proved for every class and step that the page accepts. The first three are the brief's.
+"Movers" are the dancers who go round the circle.
 
 | Rule | Where |
 |-|-|
@@ -142,41 +146,40 @@ step that the page accepts. The first three are the brief's.
 | Each loop lists just its own dancers. Its leaders and followers all meet, and nobody ever dances with someone from another loop. | cycle.stet |
 | A dance card has the dancer's partner in each round. Its dances, waits, partners met and waits in a row are those of these rounds. | cards.stet |
 | The range of waits runs from the fewest to the most that any dancer of the moving role has. | cards.stet |
-| The grid has the first round in which each couple dance, and how often they do in the practice. It has no round only for a couple who don't meet in a whole cycle. | cards.stet |
+| The grid has the first round in which each couple dance, and how often they do in the practice. A couple are marked as never meeting only if they don't meet in a whole cycle. | cards.stet |
 | The count of couples who meet counts each once. In a class with both roles, it reaches every possible couple just when the cycle of a complete step is over. | advice.stet |
 | The step that's offered as a way out of a trap, or with a swap, is complete. It's the teacher's own if that's complete. Otherwise it's shorter than a lap, and the nearest to the teacher's once whole laps are taken off, or the shorter of two. | advice.stet |
 | Swaps are offered just when some other split of the same dancers has fewer people waiting. Each one keeps everyone in the class, cuts the waiting and says how many change roles. The last leaves at most one person waiting. | advice.stet |
 | An even class is told that one swap would break its loops just when that's so, within the limit of 60. | advice.stet |
 | The rounds that are counted fit in the practice, one more wouldn't, and the rest is the time to spare. | timing.stet |
-| A time that's suggested for some number of rounds fits at least that many. They wouldn't all fit whole in a minute less of practice, or with five seconds more per partner. | timing.stet |
+| A suggested time fits all the rounds that are needed. A suggested practice couldn't be a minute shorter, nor a suggested time per partner five seconds longer. | timing.stet |
 | The timer keeps pace with the clock while it runs, and stands still while it's paused. A clock that's set back takes no time off it. Its countdown is the time left in the round, rounded up to a second. | stopwatch.stet |
-| A bell is due just when a round has ended since the timer last looked, and less than five seconds ago. | stopwatch.stet |
-| A class counts as under way from its start until its last round is over, even while it's paused. | stopwatch.stet |
+| A bell is due just when a round has ended since the timer last looked, and less than five seconds ago. That it then rings isn't proved, and it doesn't if "Pause" is pressed just as the round ends (see REVIEWS.md). | stopwatch.stet |
+| A class counts as under way from its start until its last round is over, even while it's paused. If it's paused and put back to round 1, it counts as not started. The exception for a class that has had entries is only tested. | stopwatch.stet |
 | The class that's worked out has the five numbers that it was given, and only an empty one is refused. | plan.stet |
 
 The functions that work out these figures are also proved never to panic, apart from the
 stopwatch's own sums, which a clock that's wrong by millions of years could overflow.
 
 These are proved for a class that's being run, whatever is entered, taken back or picked, and in
-whichever rounds. The first four are the ones that the owner said must hold.
+whichever rounds. The first four are the ones that the owner said must hold, but for two parts that
+are only tested: that a pick leaves the countdown alone, and that the timer shows and calls the step
+that's danced.
 
 | Rule | Where |
 |-|-|
 | In every round, each dancer who's present has exactly one partner or one waiting spot, and nobody who's away has either. | lineup.stet |
 | Making an entry, taking it back or picking a step never alters the current round, an earlier one or the number of rounds. It never panics, and one that's refused alters nothing. | attendance.stet |
-| Every new circle's step is complete. It's the teacher's pick, or the planned step if there's no pick, or else the one that would be offered in place of that. No other mover at the top would do better by the list, counted over every round of the practice. | attendance.stet, new_circle.stet |
-| A circle keeps the step of its first round for as long as it lasts, and its movers go on by that step at each change. That the timer shows and calls this step is only tested. | attendance.stet |
-| A pick that's accepted is the step from the next round on, and puts nobody in or out. It's kept through other entries for that change, is dropped with the last of them, and counts for no other circle. It's refused just when entries are closed, no entry is due at the next change, or it would be a trap. | attendance.stet |
+| Every new circle's step is complete. It's the teacher's pick, or the planned step if there's no pick. If that would be a trap, it's the step that the page would offer instead. No other mover at the top would do better by the list under "The mover at the top". | attendance.stet, new_circle.stet |
+| A circle keeps the step of its first round for as long as it lasts, and its movers go on by that step at each change. | attendance.stet |
+| A pick sets the step of the circle that's due and of no other, and puts nobody in or out. It's remembered through other entries for that change, but isn't used while they make it a trap. It's dropped when the last of them is taken back. | attendance.stet |
+| A pick is refused just when it would be a trap, no entry is due at the next change, or one is due later than that. | attendance.stet |
 | There's a new circle just when the dancers differ from the round before. At any other change, the movers go on by the step and the others stay put. | attendance.stet, lineup.stet |
 | Each role stands clockwise in the order of its numbers, and those who stay put have the spots that the page would give them. The couple who are named as at the top are there, and those who are listed as sitting out are just those who wait. | lineup.stet |
 | An entry puts just its own dancer in or out, from the next round on. A newcomer has the lowest number that nobody in their role has had or is due to have, so never that of someone who has left. | attendance.stet |
 | No role is ever empty, and no number is past 60. An entry, or taking one back, is refused only for that, in the last round, while an entry is due later than the next round, or if it doesn't apply, as when the dancer has already left. | roster.stet, attendance.stet |
 | The entries that are listed are just the arrivals, leavings and returns that are still to come. | attendance.stet |
 | "So far" has just those who have come by the current round, and marks those who aren't in it. Its dances, waits and different partners are those of the rounds up to and including it, and a round away is neither a dance nor a wait. | attendance.stet, tally.stet |
-
-**The proofs stop where the views begin.** They say what each function answers, and not that a view
-asks it about the right dancer or round, or prints the answer in the right place. Nor do they cover
-what a browser does.
 
 ## What's checked as it runs
 
