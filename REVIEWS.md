@@ -58,3 +58,66 @@ Each was seen, and none is counted as a bug.
    as not started: it takes none until "Start" is pressed, and closes without asking.
 6. **Must the page fit a screen that's 320 wide?** The salsa class is 329 wide there, so it slides
    sideways, and the timer can open with its top 16 pixels out of sight. It fits at 375.
+
+## 2027-01-09, a second look at the same code (5656517)
+
+Three small bugs, all in what's drawn. No partner, wait, step or count was wrong. The bug and the
+questions above are still open.
+
+### What was tried
+
+All of it was on the built site in desktop Chromium. Touch and high contrast were emulated.
+
+- **The wording** of the three findings, the gallery and the spotlight, against a model that walks
+  the dancers round. It agreed for every class up to 7 by 7 with steps up to 8, and for 300 random
+  ones up to the limits.
+- **Mouse, touch and keys:** double clicks, held keys, Escape in an open list, Undo after changing the
+  time, and turning a phone during a class.
+- **Pictures and measurements:** the timer in 30 window sizes, dark mode, high contrast, large type,
+  and where the followers are drawn in round 1,079.
+- **The browser:** leaving a class and coming Back, links with repeated or stray parts, plain http,
+  the wake lock, and printing in dark mode, just after a swap and with the timer open.
+- **A whole class** of 45 by 60, through each of 1,080 rounds on a hand-set clock. Every bell rang
+  once, and the page's heap stayed at about 12 MB.
+
+### Bugs
+
+1. **A countdown of ten minutes or more is cut off in a window that's nearly square.**
+   - **Input:** Open `?minutes=60&seconds=900` in a window of 960 by 940, which is about half of a
+     1920 by 1080 screen. Run the class, and start it.
+   - **Right answer:** The whole countdown and call are in sight. README.md says that they are on a
+     screen as small as 320 by 568.
+   - **What it did:** 14:47 showed as "14:4", and the call as "F4, F8 and F11 sit", until the timer
+     was scrolled sideways. It fitted again at 9:59. A countdown of 10:00 also ran off the edge at
+     1000 by 900, 884 by 800 and 841 by 701, but not at 1024 by 768.
+2. **In high contrast, the page shows through the timer.**
+   - **Input:** Turn on forced colors, as Windows' contrast themes do. In DevTools, that's Rendering,
+     and then "forced-colors: active". Run the salsa class at 1280 by 800, and go on to round 2.
+   - **Right answer:** The timer hides the page, as it does otherwise, so that there's one circle and
+     one call to read.
+   - **What it did:** The timer had no background. Round 2's circle was drawn over a paler one of
+     round 1, and the page's "F4, F8 and F11 sit out" could be read along with the timer's "F2, F6 and
+     F9 sit out". The tabs and the call lay over the page's own text. A dark theme shows through too.
+3. **In high contrast, the chosen step has no readable name.**
+   - **Input:** With forced colors on, look at "Every step, side by side" for the salsa class.
+   - **Right answer:** The chosen tile says "2 places", as each other tile gives its step.
+   - **What it did:** Those words were white on white, or black on near black in a dark theme.
+
+### For the owner to decide
+
+Each was seen, and none is counted as a bug.
+
+1. **Is the circle enough to tell a large class who sits out?** README.md cuts the list short because
+   the circle shows them all. With 45 leaders and 60 followers, the call ends "and 7 others", and the
+   dancers' tags are in type of 4 or 5 pixels on a phone. Even the salsa class gets 7 pixels in a
+   window of 960 by 970, where the timer's circle shrinks to a quarter of the width.
+2. **Should the timer print?** With it open, the salsa class prints the timer on one sheet, and then
+   two blank ones, with no dance cards or grid. "So far" for 20 by 23 prints in pale gray, with F6's
+   row split between two sheets.
+3. **Should "Go back a round" return to the last round once the class is over?** In round 10 of the
+   salsa class, "Skip ahead a round" ends it at once, with no bell. Going back then starts round 9,
+   so it takes another skip to undo that slip.
+4. **Should the timer say when it can't keep the screen on?** On a plain http host, the browser has
+   no wake lock. The class runs with no warning, and README.md says that a locked phone may not ring.
+5. **Should a damaged link say so?** README.md accepts that it doesn't. One that picks up a
+   sentence's period, and ends in `step=3.`, opens with a step of 2, and so with other partners.
