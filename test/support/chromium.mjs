@@ -86,7 +86,28 @@ export async function openTab(address, query, prelude = "") {
     return Buffer.from(data, "base64")
   }
 
-  return { run, expectSoon, hide, show, print, close: () => send("Target.closeTarget", { targetId }) }
+  // A phone, unlike a window, makes room for a page that's wider than its screen.
+  async function resize(width, height, { isPhone = false } = {}) {
+    const metrics = { width, height, mobile: isPhone, deviceScaleFactor: 1 }
+    await send("Emulation.setDeviceMetricsOverride", metrics, sessionId)
+  }
+
+  // Takes media features, as in { "forced-colors": "active" }.
+  async function emulate(media) {
+    const features = Object.entries(media).map(([name, value]) => ({ name, value }))
+    await send("Emulation.setEmulatedMedia", { features }, sessionId)
+  }
+
+  // Gives a PNG of the window, once nothing in it is moving.
+  async function screenshot() {
+    await run("new Promise(done => requestAnimationFrame(() => setTimeout(done)))", { awaitPromise: true })
+    await expectSoon(`document.getAnimations().some(it => it.playState === "running")`, false)
+    const { data } = await send("Page.captureScreenshot", {}, sessionId)
+    return Buffer.from(data, "base64")
+  }
+
+  const close = () => send("Target.closeTarget", { targetId })
+  return { run, expectSoon, hide, show, print, resize, emulate, screenshot, close }
 }
 
 export async function stop() {

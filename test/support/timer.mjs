@@ -4,14 +4,26 @@ import { setTimeout as sleep } from "node:timers/promises"
 import { openTab } from "./chromium.mjs"
 
 export async function startClass(query, prelude) {
-  const tab = await openTab("/", query, prelude)
-  for (const button of [".run", ".buttons .primary"]) {
-    await tab.expectSoon(`document.querySelector("${button}") !== null`, true)
-    await tab.run(`document.querySelector("${button}").click()`)
+  return runTheClass(await openTab("/", query, prelude))
+}
+
+export async function runTheClass(tab) {
+  for (const selector of [".run", ".buttons .primary"]) {
+    await tab.expectSoon(`document.querySelector("${selector}") !== null`, true)
+    await tab.run(`document.querySelector("${selector}").click()`)
   }
 
   await tab.expectSoon(`document.querySelector(".buttons .primary").textContent`, "Pause")
   return tab
+}
+
+// JavaScript for the button with this label, in the timer or in a question that it asks.
+export const button = label => `[...document.querySelectorAll("dialog button:enabled")]
+  .find(it => (it.ariaLabel ?? it.textContent) === "${label}")`
+
+export async function click(tab, label) {
+  await tab.expectSoon(`${button(label)} !== undefined`, true)
+  await tab.run(`${button(label)}.click()`)
 }
 
 // This clock moves only when it's told to, and counts how often it's read.
