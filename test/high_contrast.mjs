@@ -9,8 +9,8 @@ import { click, handSetClock, runTheClass } from "./support/timer.mjs"
 const panes = ["Circle", "Arrive or leave", "So far"]
 const texts = selector => `[...document.querySelectorAll("${selector}")].map(it => it.textContent)`
 
-// WCAG's least contrast for text.
-const readable = 4.5
+// WCAG's least contrasts, for text and for drawings.
+const [readable, discernible] = [4.5, 3]
 
 async function open(query, theme, colors = "active") {
   const tab = await openTab("/", query, handSetClock)
@@ -56,11 +56,95 @@ async function roundTwoHasOneCircleAndOneCall(theme) {
   await tab.close()
 }
 
+// A phone that's narrower than the page lets it slide about behind the timer.
+async function theTimerHidesThePageOnAnyScreen(theme, colors) {
+  for (const [width, height, isPhone] of [[960, 940, false], [320, 568, true], [568, 320, true]]) {
+    const tab = await open("", theme, colors)
+    await tab.resize(width, height, { isPhone })
+    await tab.run(`document.querySelector(".run").scrollIntoView()`)
+    await runTheClass(tab)
+    for (const pane of panes) {
+      await click(tab, pane)
+      await expectThePageHidden(tab, `"${pane}" at ${width} by ${height}, ${theme}, forced-colors: ${colors}`)
+    }
+
+    await tab.close()
+  }
+}
+
+// Each piece of text that's in sight, with its box. A disabled control is meant to be faint.
+const wordsInSight = `[...document.querySelectorAll("body :not(:disabled, :disabled *, .sr-only)")]
+  .flatMap(element => [...element.childNodes])
+  .filter(node => node instanceof Text && node.data.trim())
+  .flatMap(node => {
+    const range = new Range()
+    range.selectNode(node)
+    const isInSight = ({ x, y, width, height }) =>
+      [0.2, 0.8].every(part => document.elementFromPoint(x + width / 2, y + height * part) === node.parentElement)
+    return [...range.getClientRects()].filter(isInSight).map(box => [node.data, box.toJSON()])
+  })`
+
+async function faintWords(tab) {
+  const { luminance } = readPicture(await tab.screenshot())
+  const words = await tab.run(wordsInSight)
+  assert.ok(words.length > 0)
+  return words
+    .filter(([, box]) => contrast([...pointsIn(box)].map(point => luminance(...point))) < readable)
+    .map(([text]) => text)
+}
+
+// A mark is measured against what's there when it's taken away.
+async function faintMarks(tab, selectors) {
+  const withAll = readPicture(await tab.screenshot()), faint = []
+  for (const selector of selectors) {
+    const mark = `document.querySelector("${selector}")`
+    const box = await tab.run(`${mark}.style.visibility = "hidden"; ${mark}.getBoundingClientRect().toJSON()`)
+    const without = readPicture(await tab.screenshot())
+    await tab.run(`${mark}.style.visibility = ""`)
+    const ratioAt = point => contrast([withAll.luminance(...point), without.luminance(...point)])
+    if (![...pointsIn(box)].some(point => ratioAt(point) >= discernible)) faint.push(selector)
+  }
+
+  return faint
+}
+
+async function allThatShowsCanBeRead(theme) {
+  const faint = new Set()
+  async function look(tab, marks = []) {
+    for (const it of [...await faintWords(tab), ...await faintMarks(tab, marks)]) faint.add(it)
+  }
+
+  // The chosen step is complete, then one that strings waits together, and then a trap.
+  for (const query of ["", "?step=4", "?followers=12&step=3"]) {
+    const tab = await open(query, theme)
+    await tab.resize(1280, 2600)
+    await look(tab, [".floor .paths", ".spot.waiting rect", ".spot.waiting g", "[aria-pressed=true] svg"])
+    await tab.run(`document.querySelector("[data-dancer=F1]").dispatchEvent(new MouseEvent("click", { bubbles: true }))`)
+    await tab.run(`document.querySelector("[aria-label='Next round']").click()`)
+    await look(tab, [".trail"])
+    await tab.close()
+  }
+
+  const tab = await runTheClass(await open("?minutes=6", theme))
+  await look(tab, [".room .paths", ".room .spot.waiting g", "progress"])
+  for (const label of ["Arrive or leave", "A leader arrives", "Skip ahead a round", "So far", "Close the timer"]) {
+    await click(tab, label)
+    await look(tab)
+  }
+
+  await tab.close()
+  assert.deepEqual([...faint], [], `these are too faint in a ${theme} theme: ${[...faint].join(", ")}`)
+}
+
 try {
   for (const theme of ["light", "dark"]) {
     await roundTwoHasOneCircleAndOneCall(theme)
     await theChosenStepCanBeRead(theme)
+    await allThatShowsCanBeRead(theme)
+    await theTimerHidesThePageOnAnyScreen(theme, "active")
   }
+
+  await theTimerHidesThePageOnAnyScreen("light", "none")
 } finally {
   await stop()
 }
