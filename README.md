@@ -60,6 +60,9 @@ It's written in Stet, whose pages are experimental. It has only been tried in Ch
   to the tab.
 - **A printout** has all that the dance cards and "Who meets whom" list on the screen. Each dancer's
   row wraps and stays on one sheet, and each entry is headed by its round or its follower.
+- **In high contrast,** the page and the timer take the theme's colors, though the dancers in the
+  circle keep theirs. The chosen step's tile has a thick border, and those whom a spotlight dims are
+  drawn hollow. In any colors, the timer hides the page.
 - **Going back a round** on the timer calls no change. The circle shows where everyone should stand.
 
 ## Arriving and leaving during a class
@@ -216,6 +219,9 @@ that's within its limits. A slip there would panic, and not give a wrong answer.
 - The printout. test/printout.mjs prints classes from one couple to the limits on A4, A5 and sideways
   Letter, and finds each row of both tables in the PDF, whole, labeled and with nothing printed over
   it.
+- High contrast. test/high_contrast.mjs forces a light and a dark theme in Chromium, and measures the
+  contrast of each word in sight, the circle's marks and the timer's bar. It also checks that the
+  timer looks the same with the page taken away. Windows' own themes haven't been tried.
 - That the site works from any folder. test/any_folder.mjs serves the built site at five addresses,
   such as /dance/ and /index.html, and opens, changes and reloads a class at each in Chromium.
 - When the bell rings and when the screen is kept on, against a fake device. test/real_timer.mjs

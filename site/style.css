@@ -50,3 +50,6 @@ h2 { font-family: var(--font-heading) }
 }
 
 :root:has(:modal) { overflow: hidden }
+
+/* A phone makes room for a page that's wider than its screen, and would show that beside the timer. */
+body:has(:modal) { overflow-x: clip }

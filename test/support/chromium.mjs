@@ -86,10 +86,12 @@ export async function openTab(address, query, prelude = "") {
     return Buffer.from(data, "base64")
   }
 
-  // A phone, unlike a window, makes room for a page that's wider than its screen.
+  // A phone, unlike a window, makes room for a page that's wider than its screen. Its scrollbars
+  // fade by themselves, so they're hidden, or no two screenshots would be alike.
   async function resize(width, height, { isPhone = false } = {}) {
     const metrics = { width, height, mobile: isPhone, deviceScaleFactor: 1 }
     await send("Emulation.setDeviceMetricsOverride", metrics, sessionId)
+    await send("Emulation.setScrollbarsHidden", { hidden: isPhone }, sessionId)
   }
 
   // Takes media features, as in { "forced-colors": "active" }.

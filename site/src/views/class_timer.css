@@ -7,7 +7,9 @@
   padding: 0;
   border: 0;
   border-radius: 0;
-  background: var(--stage-light);
+
+  /* Forced colors drop a gradient, so it takes a plain color to hide the page. */
+  background: var(--stage-light) var(--stage);
 }
 
 .room {
@@ -48,6 +50,14 @@ h2 { color: var(--on-stage); font-size: clamp(1.3rem, 4.5vmin, 3rem) }
 }
 
 progress { width: 80% }
+
+/* The bar is drawn by backgrounds, which forced colors would make all alike. */
+@media (forced-colors: active) {
+  progress { position: relative; forced-color-adjust: none; outline: 1px solid CanvasText; background: Canvas }
+  progress::-webkit-progress-bar { background: Canvas }
+  progress::-webkit-progress-value { background: CanvasText }
+  progress::-moz-progress-bar { background: CanvasText }
+}
 
 .changing .countdown { color: var(--follower) }
 

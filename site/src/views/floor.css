@@ -28,6 +28,15 @@ text {
 
 .waiting text { fill: var(--role) }
 
+/* Forced colors take the dark stage away and leave a drawing as it is, so it has to suit any theme. */
+@media (forced-colors: active) {
+  .floor { --path-lightness: 58% }
+  .spot { color: CanvasText }
+  .spot.waiting > rect, .trail, .token.spotlit :is(rect, circle) { stroke: CanvasText }
+  .token.dimmed { --role: GrayText; opacity: 1; fill: Canvas }
+  .dimmed text { fill: CanvasText }
+}
+
 @media (prefers-reduced-motion: no-preference) {
   .glides :is(.token, text) { transition: transform 0.9s ease-in-out, fill 0.3s 0.5s }
 }

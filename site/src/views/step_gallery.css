@@ -25,6 +25,16 @@ svg { width: 4.2rem; height: 4.2rem; margin-bottom: 0.4rem; --path-lightness: 62
 .trapped .verdict { color: var(--trouble) }
 small { color: var(--muted-foreground); font-size: 0.72rem }
 
+/* The look gives a pressed button its own colors, which don't suit a tile. A ring marks it instead. */
+@media (forced-colors: active) {
+  .tile[aria-pressed="true"] {
+    forced-color-adjust: auto;
+    border: 4px solid Highlight;
+    padding: calc(0.7rem - 3px) calc(0.3rem - 3px) calc(0.55rem - 3px);
+    color: ButtonText;
+  }
+}
+
 @media print {
   .chapter { display: none }
 }
