@@ -1,6 +1,7 @@
 // Where the timer's parts fall in the window.
+import random
 import test_tabs { BrowserTab, css, wait }
-import ./teaching { called, start_class, time_shown }
+import ./teaching { called, enter, start_class, time_shown }
 
 with test_tabs
 
@@ -28,5 +29,36 @@ test "the longest countdown fits a window that's nearly square, and a small phon
   for (width, height) in [(1000, 900), (884, 800), (841, 701), (320, 568)] {
     tab.resize(width, height)
     expect_the_countdown_and_call_in_sight(tab, width, height)
+  }
+}
+
+// The shapes on either side of square are the tightest, so each width is tried in those too.
+fn windows(seed: u64) -> List<(Int, Int)> {
+  var dice = random.new(seed)
+  widths = [320, 567, 568, 640, 320 + dice.below(400), 720 + dice.below(1800)]
+  widths.flat_map(width => [(width, width), (width, width - 1), (width, 256 + dice.below(1200))])
+}
+
+// A countdown has four characters or five. The largest class has the longest call.
+test "nothing in the timer has to be scrolled sideways, in any window from 320 pixels wide" {
+  set_time_limit(120s)
+  (seed, query): (u64, Text) = each(
+    (1, "?leaders=3&followers=4&seconds=599"),
+    (2, "?minutes=60&seconds=1800"),
+    (3, "?leaders=41&followers=59&step=58&minutes=180&seconds=600"),
+  )
+  tab = start_class(query)
+  enter(tab, "A leader arrives")
+  for (pane, content) in [
+    ("Circle", ".board"), ("Arrive or leave", ".entries fieldset"), ("So far", ".figures"),
+  ] {
+    tab.click(pane)
+    for (width, height) in windows(seed) {
+      tab.resize(width, height)
+      expect not tab.overflows_horizontally(css(".timer, .pane, .board [role=tablist], {content}"))
+      for box in tab.bounding_boxes(css(".countdown, .call p")) {
+        expect box.x >= 0.0 and box.x + box.width <= F64(width)
+      }
+    }
   }
 }
