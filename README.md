@@ -60,6 +60,9 @@ It's written in Stet, whose pages are experimental. It has only been tried in Ch
   to the tab.
 - **A printout** has all that the dance cards and "Who meets whom" list on the screen. Each dancer's
   row wraps and stays on one sheet, and each entry is headed by its round or its follower.
+- **The timer never has to be scrolled sideways** in a window from 320 pixels wide. The countdown is
+  sized for the whole time per partner, so it keeps its size as it runs down. If the window is wider
+  than it's tall, and under 568 pixels wide, "Arrive or leave" and "So far" go below the buttons.
 - **In high contrast,** the page and the timer take the theme's colors, though the dancers in the
   circle keep theirs. The chosen step's tile has a thick border, and those whom a spotlight dims are
   drawn hollow. In any colors, the timer hides the page.
@@ -205,6 +208,8 @@ that's within its limits. A slip there would panic, and not give a wrong answer.
 - The reason that's given for a refusal, the call for a new circle, and that the countdown and that
   call are in sight on a screen as small as 320 by 568. The buttons below them may need scrolling to
   there, and so may the end of a call that names dozens of dancers.
+- That the countdown, the call and each tab fit across the window, in fixed and generated sizes from
+  320 pixels wide. That's at the usual size of text, and in this one browser's fonts.
 - That taking back a round's only entry leaves no trace. Random mixes of entries, picks, taking back
   and going back are compared with a plain model, which keeps lists of entries and picks, tries every
   mover at the top and walks the whole practice.

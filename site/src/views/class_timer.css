@@ -38,12 +38,22 @@
 
 .leave { position: absolute; top: 0.75rem; right: 0.75rem }
 
-.board { display: grid; justify-items: center; gap: 1.6vmin; width: 100%; text-align: center }
+.board {
+  container-type: inline-size;
+  display: grid;
+  grid-template-columns: minmax(0, 1fr);
+  justify-items: center;
+  gap: 1.6vmin;
+  width: 100%;
+  text-align: center;
+}
+
 h2 { color: var(--on-stage); font-size: clamp(1.3rem, 4.5vmin, 3rem) }
 
+/* It's no wider than the board, even in a font whose characters average 0.64em. */
 .countdown {
   color: var(--foreground);
-  font-size: 22vmin;
+  font-size: min(22vmin, 100cqi / (0.64 * var(--characters)));
   font-weight: 700;
   font-variant-numeric: tabular-nums;
   line-height: 1;
@@ -78,4 +88,15 @@ label { margin-top: 1vmin; color: var(--on-stage) }
 /* On a phone that's on its side, the tabs come up beside the button that closes the timer. */
 @media (orientation: landscape) and (width < 50rem) {
   .board :global([role="tablist"]) { margin-inline-end: 2.5rem }
+}
+
+/* The narrowest of these needs all its width for the columns of "So far". */
+@media (orientation: landscape) and (width < 40rem) {
+  .room { column-gap: 0.5rem; padding-inline: 0.5rem }
+}
+
+/* The circle shrinks to any width, but the other panes don't, so here they go below the board. */
+@media (orientation: landscape) and (width < 35.5rem) {
+  .room:has(:global(section)) { grid-template: auto 14rem / minmax(0, 1fr) }
+  .pane:has(:global(section)) { order: 1 }
 }

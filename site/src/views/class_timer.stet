@@ -226,7 +226,9 @@ pub view ClassTimer(plan: Plan, on.close) {
           view label(item) { {item.title} }
         </tabs.Tabs>
         <h2>"Round {@at.round + 1} of {plan.timing.rounds()}"</h2>
-        <p class="countdown" role="timer">{clock(@at.seconds_left)}</p>
+        <p class="countdown" role="timer" style.--characters={clock(plan.timing.round_seconds()).size}>
+          {clock(@at.seconds_left)}
+        </p>
         <progress
           aria-label="Time left in this round"
           max={plan.timing.round_seconds()}
