@@ -1,13 +1,7 @@
-import test_tabs { BrowserTab, css }
-import ./teaching { enter, go_back, skip_ahead, start_class }
+import test_tabs { css }
+import ./teaching { enter, go_back, rows, skip_ahead, start_class }
 
 with test_tabs
-
-// Each has a dancer, and then their dances, waits and partners.
-fn rows(tab: BrowserTab) -> List<Text> {
-  tab.click("So far")
-  tab.texts(css(".so-far tbody td")).chunks(4).map(cells => cells.join(" "))
-}
 
 test "a newcomer is counted from the round that they join, and not listed before it" {
   set_time_limit(120s)

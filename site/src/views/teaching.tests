@@ -37,6 +37,12 @@ pub fn reasons(tab: BrowserTab) -> List<Text> {
   tab.texts(css(".entries .alert"))
 }
 
+// The rows of "So far". Each has a dancer, and then their dances, waits and partners.
+pub fn rows(tab: BrowserTab) -> List<Text> {
+  tab.click("So far")
+  tab.texts(css(".so-far tbody td")).chunks(4).map(cells => cells.join(" "))
+}
+
 pub fn time_shown(tab: BrowserTab) -> List<Text> { tab.texts(css(".board :is(h2, .countdown)")) }
 
 pub fn called(tab: BrowserTab) -> List<Text> { tab.texts(css(".call p")) }
