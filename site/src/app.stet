@@ -1,7 +1,9 @@
 import router
 import site
+import widgets/dialog
 import ./rules/link { link_to, setup_at }
 import ./rules/plan { Setup }
+import ./views/class_timer { ClassTimer }
 import ./views/device { BrowserDevice, Device }
 import ./views/results { Results }
 import ./views/setup_form { SetupForm }
@@ -10,6 +12,9 @@ import ./views/setup_form { SetupForm }
 const config = site.Config { base: "./" }
 
 with Device = BrowserDevice {}
+
+// Whatever is pressed, a class isn't started over until the teacher has said yes.
+claim before ClassTimer.start_over() { dialog.confirm returned true }
 
 view Page() {
   live setup = setup_at(router.url)

@@ -1,5 +1,5 @@
 // "Start over" takes the place of "Pause" at the last bell, so it may be pressed by mistake.
-import test_tabs { css, wait }
+import test_tabs { BrowserTab, css, wait }
 import ./teaching { called, enter, rows, skip_ahead, start_class, time_shown }
 
 with test_tabs
@@ -32,4 +32,49 @@ test "Start over asks first, and only a yes drops the class" {
   expect rows(tab).size == 19 and not rows(tab).any(row => row.starts_with("L9"))
   wait(1500ms)
   expect time_shown(tab)[1] == "2:59"
+}
+
+// The class is over, and the main button has the focus.
+fn after_the_last_dance(width: Int, height: Int) -> BrowserTab {
+  tab = start_class("?leaders=1&followers=2&step=1&minutes=1&seconds=30")
+  tab.resize(width, height)
+  enter(tab, "A leader arrives")
+  tab.click("So far")
+  tab.focus("Pause")
+  wait(61s)
+  tab
+}
+
+type Slip = double_click | press_thrice(key: Text) | hold(key: Text) | hold_escape
+
+test "no repeated or held press drops the class, on any screen" {
+  set_time_limit(120s)
+  slip: Slip = each(
+    :double_click,
+    :press_thrice("enter"),
+    :press_thrice("space"),
+    :hold("enter"),
+    :hold_escape,
+  )
+  (width, height) = each((1280, 800), (320, 568), (568, 320))
+  tab = after_the_last_dance(width, height)
+  match slip {
+    :double_click => tab.double_click("Start over")
+    :press_thrice(key) => for _ in 0..3 { tab.press(key) }
+    :hold(key) => hold(tab, key)
+    :hold_escape => {
+      tab.click("Start over")
+      hold(tab, "escape")
+    }
+  }
+
+  if tab.is_visible(question) { tab.click("Not now") }
+  expect time_shown(tab) == ["Round 2 of 2", "0:00"]
+  expect rows(tab) == ["L1 2 0 2", "L2 1 0 1", "F1 2 0 2", "F2 1 1 1"]
+}
+
+fn hold(tab: BrowserTab, key: Str) {
+  tab.key_down(key)
+  for _ in 0..3 { tab.key_repeat(key) }
+  tab.key_up(key)
 }
