@@ -50,6 +50,8 @@ It's written in Stet, whose pages are experimental. It has only been tried in Ch
   more do, the page and the timer name eight "and 2 others".
 - **The timer** isn't saved, so while a class is running or paused, it asks before it's closed or
   the page is left.
+- **"Start over" always asks first,** since it takes the place of "Pause" at the last bell. Declining,
+  or Escape, changes nothing, even if the key is held down.
 - **The timer goes by the device's clock,** even through a phone's sleep. So a sleep, or a clock
   that's set forward, can skip rounds that the dancers never changed for.
 - **The plan can't be changed during a class,** though who's in the room can. Opening the timer
@@ -187,6 +189,10 @@ that's danced.
 | The entries that are listed are just the arrivals, leavings and returns that are still to come. | attendance.stet |
 | "So far" has just those who have come by the current round, and marks those who aren't in it. Its dances, waits and different partners are those of the rounds up to and including it, and a round away is neither a dance nor a wait. | attendance.stet, tally.stet |
 
+One rule is proved of the page's own handlers, by Stet's experimental model of pages (app.stet):
+nothing calls the timer's `start_over` until the teacher has just answered yes to a question. That
+it's the right question, and that nothing else clears the class, is only tested.
+
 ## What's checked as it runs
 
 That a view passes the rules only what they accept, such as a dancer who's in the class or a number
@@ -203,6 +209,7 @@ that's within its limits. A slip there would panic, and not give a wrong answer.
   the count of couples are compared with that model too.
 - That the timer takes entries and picks only while a class is under way, gives them the clock's
   round, keeps its countdown and bell, and drops them when it starts over or closes.
+- That declining "Start over" keeps the class, and that no double click or held key gets past it.
 - The list of steps, its marking of traps, and the note when a pick has given way.
 - The switch to "Circle", by the clock, by skipping, and in a press that comes just after a change.
 - The reason that's given for a refusal, the call for a new circle, and that the countdown and that

@@ -141,6 +141,19 @@ pub view ClassTimer(plan: Plan, on.close) {
     go_to(0)
   }
 
+  action ask_to_start_over() {
+    skip if running
+
+    is_sure = await dialog.confirm(
+      "Start the class over?",
+      detail: "This clears the dances so far, and any entries and picks.",
+      accept: "Start it over",
+      decline: "Not now",
+      is_destructive: true,
+    )
+    if is_sure { start_over() }
+  }
+
   // It catches up first, so that a round which has begun by the clock is never altered.
   fn enter(request: Request) {
     catch_up()
@@ -179,12 +192,27 @@ pub view ClassTimer(plan: Plan, on.close) {
     await on.close()
   }
 
+  // It runs until the key is let go. A held Escape repeats, and once it had declined to start over,
+  // it would go on to close the finished class.
+  action hold_escape() {
+    skip if running
+
+    await Window.wait_for(["keyup", "blur"])
+  }
+
   // A browser limits how often a dialog may refuse Escape between clicks, so it never gets the key.
-  // Stopping `leave` takes its question away.
+  // Stopping an action takes its question away.
   task take_escape {
     loop {
       await Window.wait_for_key("Escape")
-      if leave.running { leave.stop() } else { leave() }
+      if ask_to_start_over.running {
+        ask_to_start_over.stop()
+        hold_escape()
+      } else if leave.running {
+        leave.stop()
+      } else if not hold_escape.running {
+        leave()
+      }
     }
   }
 
@@ -226,7 +254,11 @@ pub view ClassTimer(plan: Plan, on.close) {
           view label(item) { {item.title} }
         </tabs.Tabs>
         <h2>"Round {@at.round + 1} of {plan.timing.rounds()}"</h2>
-        <p class="countdown" role="timer" style.--characters={clock(plan.timing.round_seconds()).size}>
+        <p
+          class="countdown"
+          role="timer"
+          style.--characters={clock(plan.timing.round_seconds()).size}
+        >
           {clock(@at.seconds_left)}
         </p>
         <progress
@@ -245,7 +277,7 @@ pub view ClassTimer(plan: Plan, on.close) {
           round={@at.round}
           on.toggle={start_or_pause()}
           on.go={go_to(value)}
-          on.start_over={start_over()}
+          on.start_over={ask_to_start_over()}
         />
         <label>
           <input

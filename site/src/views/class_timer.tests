@@ -29,6 +29,7 @@ test "the timer waits to be started, calls each change and then ends" {
   wait(1m)
   expect board(tab) == ["Round 3 of 3", "0:00", "That's the last dance!", "Thank your partner."]
   tab.click("Start over")
+  tab.click("Start it over")
   wait(1500ms)
   expect board(tab)[..2] == ["Round 1 of 3", "0:19"]
 }
@@ -130,6 +131,7 @@ test "the bell rings once at each change and at the end, unless it's off"
   expect Device.ring_bell.calls.map(call => call.args.is_final) == [false, false, true]
   tab.click("Ring at each change")
   tab.click("Start over")
+  tab.click("Start it over")
   wait(2m)
   expect Device.ring_bell.calls.size == 3
 }

@@ -152,6 +152,7 @@ test "a role is never left empty, and starting over brings back the planned clas
   skip_ahead(tab, 1)
   expect reasons(tab) == ["The class is over, so nothing more can be entered."]
   tab.click("Start over")
+  tab.click("Start it over")
   expect listed(tab) == [] and drawn_at_top(tab) == ["F1", "L1"]
   skip_ahead(tab, 1)
   expect drawn(tab, "") == ["F1", "F2", "L1"] and tab.address() == "/{query}"
@@ -209,6 +210,7 @@ test "going back to round 1 keeps the entries, even while paused and after the l
   expect listed(tab) == ["F1 leaves in round 2"]
   skip_ahead(tab, 2)
   tab.click("Start over")
+  tab.click("Start it over")
   expect listed(tab) == [] and tab.is_visible("Start")
 }
 

@@ -73,6 +73,15 @@ test "no repeated or held press drops the class, on any screen" {
   expect rows(tab) == ["L1 2 0 2", "L2 1 0 1", "F1 2 0 2", "F2 1 1 1"]
 }
 
+test "once Escape has declined and been let go, the next one closes the finished class" {
+  tab = after_the_last_dance(1280, 800)
+  tab.click("Start over")
+  hold(tab, "escape")
+  expect tab.is_focused("Start over")
+  tab.press("escape")
+  expect time_shown(tab) == []
+}
+
 fn hold(tab: BrowserTab, key: Str) {
   tab.key_down(key)
   for _ in 0..3 { tab.key_repeat(key) }

@@ -116,6 +116,7 @@ test "going back keeps a pick, and starting over drops it" {
   expect_the_leaders_to_move_two(tab)
   skip_ahead(tab, 3)
   tab.click("Start over")
+  tab.click("Start it over")
   skip_ahead(tab, 1)
   enter(tab, "A leader arrives")
   expect step_shown(tab) == "1"
