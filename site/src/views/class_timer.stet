@@ -54,6 +54,9 @@ pub view ClassTimer(plan: Plan, on.close) {
   live has_gone_on = @at.round > 0 and @gone_back_to != @at.round
   live is_changing = @phase == :running and @has_gone_on and @seconds_in < change_seconds
 
+  // Any reading of the clock may find that a round has ended, so only the code that rings takes one.
+  claim never uses Clock.now except [catch_up]
+
   // Dancers need the drawing to find their new places.
   fn show_any_new_circle(since: Size) {
     if @pane == :entries and @attendance.goes_into_new_circle(since, @round) { @pane = :circle }

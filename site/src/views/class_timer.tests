@@ -157,6 +157,43 @@ test "entries and picks don't move the bell, or add one" with Device = QuietDevi
   expect Device.ring_bell.calls.map(call => call.args.is_final) == [false, false, true]
 }
 
+// The model keeps its own count of the time danced. Each press comes just before a round's end or
+// just after it, when the timer may not have looked at the clock yet.
+test "each round that runs out rings once, whatever is pressed around its end"
+    with Device = QuietDevice {} {
+  set_time_limit(120s)
+  tab = open_tab("/?leaders=1&followers=2&step=1&minutes=10&seconds=10")
+  tab.click("Run the class")
+  tab.click("Start")
+  var dice = random.new(each(1, 2)), elapsed_ms = 0, ended = 0
+  for _ in 0..25 {
+    pressed_at_ms = (elapsed_ms / 10_000 + 1) * 10_000 - 150 + dice.below(300)
+    wait(Duration.from_ms(max(pressed_at_ms - elapsed_ms, 0)))
+    elapsed_ms = max(pressed_at_ms, elapsed_ms)
+    if elapsed_ms % 10_000 < 150 { ended += 1 }
+    shown = round_shown(tab)
+    match dice.below(5) {
+      0 if shown > 1 => {
+        tab.click("Go back a round")
+        elapsed_ms = (shown - 2) * 10_000
+      }
+      1 => {
+        tab.click("Skip ahead a round")
+        elapsed_ms = shown * 10_000
+      }
+      2 => tab.click("So far")
+      else => {
+        tab.click("Pause")
+        expect Device.ring_bell.calls.size == ended
+        wait(Duration.from_ms(dice.below(8000)))
+        tab.click("Resume")
+      }
+    }
+
+    expect Device.ring_bell.calls.size == ended
+  }
+}
+
 fn is_kept_awake() -> Bool { Device.keep_awake.calls.last()?.args.is_wanted else false }
 
 test "the screen is kept on only while the timer runs" with Device = QuietDevice {} {
