@@ -56,6 +56,8 @@ It's written in Stet, whose pages are experimental. It has only been tried in Ch
   that's set forward, can skip rounds that the dancers never changed for.
 - **The plan can't be changed during a class,** though who's in the room can. Opening the timer
   withdraws a swap's Undo for good, and going Back to another class closes the timer.
+- **A round that runs out rings once,** even if a press is how the page learns of it. So "Pause",
+  skipping or going back just after a round's end rings that round's bell. They ring none of their own.
 - **A bell that was missed isn't rung late.** It's missed if the browser had suspended the page's
   sound, or if the page learns of the change five seconds or more after it, as after a sleep. During
   a class, the page asks for its sound back at each press of the timer's controls, and on each return
@@ -137,7 +139,8 @@ Where the ticket was open:
 
 **The proofs cover the working out, in site/src/rules, and not the screen.** That the page asks about
 the right dancer and round, and shows or calls the answer in the right place, is only tested. So is
-what the timer does at each press and tick: reading the clock, ringing, and asking before it closes.
+what the timer does at each press and tick, such as ringing and asking before it closes, apart from
+the two rules in the last table.
 
 These are proved for every class and step that the page accepts. The first three are the brief's.
 "Movers" are the dancers who go round the circle.
@@ -162,7 +165,7 @@ These are proved for every class and step that the page accepts. The first three
 | The rounds that are counted fit in the practice, one more wouldn't, and the rest is the time to spare. | timing.stet |
 | A suggested time fits all the rounds that are needed. A suggested practice couldn't be a minute shorter, nor a suggested time per partner five seconds longer. | timing.stet |
 | The timer keeps pace with the clock while it runs, and stands still while it's paused. A clock that's set back takes no time off it. Its countdown is the time left in the round, rounded up to a second. | stopwatch.stet |
-| A bell is due just when a round has ended since the timer last looked, and less than five seconds ago. That it then rings isn't proved, and it doesn't if "Pause" is pressed just as the round ends (see REVIEWS.md). | stopwatch.stet |
+| A bell is due just when a round has ended since the timer last looked, and less than five seconds ago. An extra look, as at a pause, neither loses a round's bell nor makes it due twice. That it then rings is only tested. | stopwatch.stet |
 | A class counts as under way from its start until its last round is over, even while it's paused. If it's paused and put back to round 1, it counts as not started. The exception for a class that has had entries is only tested. | stopwatch.stet |
 | The class that's worked out has the five numbers that it was given, and only an empty one is refused. | plan.stet |
 
@@ -189,9 +192,12 @@ that's danced.
 | The entries that are listed are just the arrivals, leavings and returns that are still to come. | attendance.stet |
 | "So far" has just those who have come by the current round, and marks those who aren't in it. Its dances, waits and different partners are those of the rounds up to and including it, and a round away is neither a dance nor a wait. | attendance.stet, tally.stet |
 
-One rule is proved of the page's own handlers, by Stet's experimental model of pages (app.stet):
-nothing calls the timer's `start_over` until the teacher has just answered yes to a question. That
-it's the right question, and that nothing else clears the class, is only tested.
+Two rules are proved of the page's own handlers, by Stet's experimental model of pages.
+
+| Rule | Where |
+|-|-|
+| The timer starts a class over only after a yes to a question from that same press. That it's the right question, and that no other code clears the class, is only tested. | app.stet |
+| The timer reads the clock in just one place, which is the one that rings. That this rings when it should is only tested. | class_timer.stet |
 
 ## What's checked as it runs
 
@@ -239,6 +245,7 @@ that's within its limits. A slip there would panic, and not give a wrong answer.
 - When the bell rings and when the screen is kept on, against a fake device. test/real_timer.mjs
   and slow/hidden_tab.mjs also check that Chromium rings on time in a hidden tab.
   test/lost_sound.mjs suspends Chromium's sound, and listens for the next bell and for a late one.
+  Generated presses, and those in test/late_pause.mjs, come just before and after a round's end.
   No test checks that a real screen stays awake. **A phone that's locked or in another app may stop
   the page or its sound,** and then there's no bell until that's back, though the rounds go on.
 

@@ -54,8 +54,19 @@ pub view ClassTimer(plan: Plan, on.close) {
   live has_gone_on = @at.round > 0 and @gone_back_to != @at.round
   live is_changing = @phase == :running and @has_gone_on and @seconds_in < change_seconds
 
-  // Any reading of the clock may find that a round has ended, so only the code that rings takes one.
-  claim never uses Clock.now except [catch_up]
+  // Any reading of the clock may find that a round has ended, so only the code that rings reads it.
+  claim never uses Clock.now except [read_clock]
+
+  // A press goes by the reading that this returns, since a round could end before a second one.
+  fn read_clock() -> Int {
+    (before_ms, now_ms) = (@watch.elapsed_ms, Clock.now().ms())
+    @watch.catch_up(now_ms)
+    if @has_bell and is_bell_due(plan.timing, before_ms, @watch.elapsed_ms) {
+      Device.ring_bell(@at.is_finished())
+    }
+
+    now_ms
+  }
 
   // Dancers need the drawing to find their new places.
   fn show_any_new_circle(since: Size) {
@@ -65,12 +76,9 @@ pub view ClassTimer(plan: Plan, on.close) {
   // Several tasks call this, and any may be the one that ends the class.
   fn catch_up() {
     if @phase != :running { return }
-    (before_ms, round_before) = (@watch.elapsed_ms, @round)
-    @watch.catch_up(Clock.now().ms())
+    round_before = @round
+    _ = read_clock()
     show_any_new_circle(round_before)
-    if @has_bell and is_bell_due(plan.timing, before_ms, @watch.elapsed_ms) {
-      Device.ring_bell(@at.is_finished())
-    }
   }
 
   task tick {
@@ -123,18 +131,20 @@ pub view ClassTimer(plan: Plan, on.close) {
   }
 
   fn start_or_pause() {
-    Device.prepare_bell()
     round_before = @round
-    @watch.toggle(Clock.now().ms())
+    now_ms = read_clock()
+    Device.prepare_bell()
+    @watch.toggle(now_ms)
     show_any_new_circle(round_before)
   }
 
   fn go_to(round: Size) {
-    Device.prepare_bell()
     round_before = @round
+    now_ms = read_clock()
+    Device.prepare_bell()
     @gone_back_to = if round < round_before { round } else { none }
     @refused = none
-    @watch.set(round * plan.timing.round_seconds() * 1000, Clock.now().ms())
+    @watch.set(round * plan.timing.round_seconds() * 1000, now_ms)
     show_any_new_circle(round_before)
   }
 

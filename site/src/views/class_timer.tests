@@ -181,7 +181,7 @@ test "each round that runs out rings once, whatever is pressed around its end"
         tab.click("Skip ahead a round")
         elapsed_ms = shown * 10_000
       }
-      2 => tab.click("So far")
+      2 => tab.click(if tab.is_visible(css(".so-far")) { "Circle" } else { "So far" })
       else => {
         tab.click("Pause")
         expect Device.ring_bell.calls.size == ended
