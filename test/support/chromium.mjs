@@ -80,8 +80,15 @@ export async function openTab(address, query, prelude = "") {
     await expectSoon("document.hidden", false)
   }
 
+  // Waits until the page has been drawn, and nothing in it is moving.
+  async function settle() {
+    await run("new Promise(done => requestAnimationFrame(() => setTimeout(done)))", { awaitPromise: true })
+    await expectSoon(`document.getAnimations().some(it => it.playState === "running")`, false)
+  }
+
   // Gives a PDF. The paper's size is in inches.
   async function print([paperWidth, paperHeight]) {
+    await settle()
     const { data } = await send("Page.printToPDF", { paperWidth, paperHeight }, sessionId)
     return Buffer.from(data, "base64")
   }
@@ -100,10 +107,9 @@ export async function openTab(address, query, prelude = "") {
     await send("Emulation.setEmulatedMedia", { features }, sessionId)
   }
 
-  // Gives a PNG of the window, once nothing in it is moving.
+  // Gives a PNG of the window.
   async function screenshot() {
-    await run("new Promise(done => requestAnimationFrame(() => setTimeout(done)))", { awaitPromise: true })
-    await expectSoon(`document.getAnimations().some(it => it.playState === "running")`, false)
+    await settle()
     const { data } = await send("Page.captureScreenshot", {}, sessionId)
     return Buffer.from(data, "base64")
   }

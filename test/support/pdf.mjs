@@ -3,7 +3,11 @@ import { inflateSync } from "node:zlib"
 
 // Gives each page's words in the order that they're drawn, as { text, x, y, size }. Those are in
 // points from the top left corner, and say where the word starts and how large its type is.
-export function readPages(bytes) {
+export const readPages = bytes => readSheets(bytes).map(sheet => sheet.words)
+
+// Gives each page's `words`, and its `drawing`, which also has any shapes that cover them. The tags
+// for a screen reader are left out, since they put nothing on paper.
+export function readSheets(bytes) {
   const file = bytes.toString("latin1")
   const objects = new Map([...file.matchAll(/^(\d+) 0 obj\n(.*?)\nendobj$/gms)].map(it => [it[1], it[2]]))
   const follow = (object, key) => objects.get(object.match(`/${key} (\\d+) 0 R`)[1])
@@ -11,7 +15,8 @@ export function readPages(bytes) {
     const fonts = new Map([...page.matchAll(/\/(F\d+) (\d+) 0 R/g)]
       .map(([, name, id]) => [name, glyphsOf(unpack(follow(objects.get(id), "ToUnicode")))]))
     const height = Number(page.match(/\/MediaBox \[0 0 \S+ (\S+)\]/)[1])
-    return wordsOf(unpack(follow(page, "Contents")), fonts, height)
+    const drawing = unpack(follow(page, "Contents")).replace(/^(.*BDC|EMC) *\n/gm, "")
+    return { words: wordsOf(drawing, fonts, height), drawing }
   })
 }
 
