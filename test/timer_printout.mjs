@@ -5,7 +5,7 @@ import { openTab, stop } from "./support/chromium.mjs"
 import { readSheets } from "./support/pdf.mjs"
 import { click, handSetClock, runTheClass } from "./support/timer.mjs"
 
-const a4 = [8.27, 11.69]
+const [a4, a5, sidewaysLetter] = [[8.27, 11.69], [5.83, 8.27], [11, 8.5]]
 const panes = ["Circle", "Arrive or leave", "So far"]
 const texts = selector => `[...document.querySelectorAll("${selector}")].map(it => it.textContent)`
 const board = texts(".timer:modal .board :is(h2, .countdown, .loud, .primary)")
@@ -46,8 +46,43 @@ async function printsThePlanFromEachTab() {
   await tab.close()
 }
 
+// All that the teacher would notice if printing changed it.
+const classroom = `[
+  [...document.querySelectorAll("dialog:modal")].map(it => it.innerText),
+  [...document.querySelectorAll("dialog, dialog *")].map(it => it.scrollTop),
+  document.activeElement.outerHTML,
+  scrollY,
+]`
+
+// A class of three rounds, through each thing that the timer can show or ask.
+const presses = [
+  "Start", "Arrive or leave", "A leader arrives", "Pause", "Close the timer", "Keep going", "Resume",
+  "Skip ahead a round", "So far", "Skip ahead a round", "Skip ahead a round", "Start over", "Not now",
+]
+
+async function printsTheSameWhateverTheTimerShows(query, paper, [width, height], media) {
+  const tab = await openClass(`?minutes=9&${query}`)
+  await tab.resize(width, height)
+  await tab.emulate({ ...media, "prefers-reduced-motion": "reduce" })
+  const plan = readSheets(await tab.print(paper))
+  await tab.run(`document.querySelector(".run").scrollIntoView(); document.querySelector(".run").click()`)
+  await expectPrintout(tab, paper, plan, `before the start, at ?${query}`)
+  for (const label of presses) {
+    await click(tab, label)
+    await tab.run(`document.querySelectorAll(".timer, .figures, .entries fieldset").forEach(it => it.scrollTop = 40)`)
+    const before = await tab.run(classroom)
+    await expectPrintout(tab, paper, plan, `after "${label}", at ?${query}`)
+    await tab.expectSoon(classroom, before)
+  }
+
+  await tab.close()
+}
+
 try {
   await printsThePlanFromEachTab()
+  await printsTheSameWhateverTheTimerShows("", a4, [1280, 800], { "forced-colors": "active" })
+  await printsTheSameWhateverTheTimerShows("leaders=20&followers=23", a5, [960, 940], { "prefers-color-scheme": "dark" })
+  await printsTheSameWhateverTheTimerShows("leaders=1&followers=1", sidewaysLetter, [320, 568], {})
 } finally {
   await stop()
 }
