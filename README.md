@@ -64,6 +64,8 @@ It's written in Stet, whose pages are experimental. It has only been tried in Ch
   to the tab.
 - **A printout** has all that the dance cards and "Who meets whom" list on the screen. Each dancer's
   row wraps and stays on one sheet, and each entry is headed by its round or its follower.
+- **Printing with the timer open** gives just what the page prints with it closed, and the class goes
+  on. That's the plan, without entries or picks. The timer and "So far" can't be printed.
 - **The timer never has to be scrolled sideways** in a window from 320 pixels wide. The countdown is
   sized for the whole time per partner, so it keeps its size as it runs down. If the window is wider
   than it's tall, and under 568 pixels wide, "Arrive or leave" and "So far" go below the buttons.
@@ -236,7 +238,8 @@ that's within its limits. A slip there would panic, and not give a wrong answer.
   tried.
 - The printout. test/printout.mjs prints classes from one couple to the limits on A4, A5 and sideways
   Letter, and finds each row of both tables in the PDF, whole, labeled and with nothing printed over
-  it.
+  it. test/timer_printout.mjs checks that the sheets are the same whatever the timer shows or asks,
+  and that the class is undisturbed. Neither opens the browser's own print preview.
 - High contrast. test/high_contrast.mjs forces a light and a dark theme in Chromium, and measures the
   contrast of each word in sight, the circle's marks and the timer's bar. It also checks that the
   timer looks the same with the page taken away. Windows' own themes haven't been tried.

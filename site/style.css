@@ -49,7 +49,14 @@ h2 { font-family: var(--font-heading) }
   :is(.page, .chapter) > * + * { margin-top: 1rem }
 }
 
-:root:has(:modal) { overflow: hidden }
+/* A printout is always the page, and never the timer or a question that's open over it. */
+@media print {
+  dialog { display: none }
+}
 
-/* A phone makes room for a page that's wider than its screen, and would show that beside the timer. */
-body:has(:modal) { overflow-x: clip }
+@media screen {
+  :root:has(:modal) { overflow: hidden }
+
+  /* A phone makes room for a page that's wider than its screen, and would show that beside the timer. */
+  body:has(:modal) { overflow-x: clip }
+}

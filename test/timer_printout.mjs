@@ -35,6 +35,7 @@ async function printsThePlanFromEachTab() {
   await tab.run("ms += 370_000")
   await click(tab, "Arrive or leave")
   await click(tab, "A leader arrives")
+  await tab.run(`window.fades = 0; addEventListener("animationstart", it => it.pseudoElement || fades++, true)`)
   for (const pane of panes) {
     await click(tab, pane)
     await expectPrintout(tab, a4, plan, `from "${pane}"`)
@@ -43,6 +44,7 @@ async function printsThePlanFromEachTab() {
   await tab.run("ms += 180_000")
   await tab.expectSoon(board, ["Round 4 of 10", "2:50", "F3 and F9 sit out.", "Pause"])
   await tab.expectSoon(texts(".news"), ["New circle: L9 joins. F4 and L1 start at the top."])
+  assert.equal(await tab.run("fades"), 0)
   await tab.close()
 }
 
@@ -69,7 +71,7 @@ async function printsTheSameWhateverTheTimerShows(query, paper, [width, height],
   await expectPrintout(tab, paper, plan, `before the start, at ?${query}`)
   for (const label of presses) {
     await click(tab, label)
-    await tab.run(`document.querySelectorAll(".timer, .figures, .entries fieldset").forEach(it => it.scrollTop = 40)`)
+    await tab.run(`document.querySelectorAll(".timer, .figures, .entries .scroller").forEach(it => it.scrollTop = 20)`)
     const before = await tab.run(classroom)
     await expectPrintout(tab, paper, plan, `after "${label}", at ?${query}`)
     await tab.expectSoon(classroom, before)

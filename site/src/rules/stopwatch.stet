@@ -94,6 +94,7 @@ pub fn is_bell_due(timing: Timing, before_ms: Size, now_ms: Size) -> Bool {
 // However an extra reading falls, as at a pause, it neither loses a round's bell nor repeats it.
 pub proof fn rings_once(timing: Timing, round: Int, first_ms: Size, extra_ms: Size, last_ms: Size) {
   require first_ms <= extra_ms <= last_ms
+
   spec is_early = has_just_ended(timing, round, first_ms, extra_ms)
   spec is_late = has_just_ended(timing, round, extra_ms, last_ms)
   claim if has_just_ended(timing, round, first_ms, last_ms) { is_early or is_late }

@@ -10,6 +10,9 @@
 
   /* Forced colors drop a gradient, so it takes a plain color to hide the page. */
   background: var(--stage-light) var(--stage);
+
+  /* A dialog would fade in over the page again after each printing. */
+  animation: none;
 }
 
 .room {

@@ -4,7 +4,10 @@
 .body { display: flex; flex-direction: column; gap: 0.5rem }
 .alert { flex: none; margin: 0 }
 
-fieldset { display: grid; align-content: start; gap: 0.5rem; min-height: 0; margin: 0; padding: 3px; border: 0; overflow-y: auto }
+/* A fieldset could scroll by itself, but in Chromium it would lose its place at each printing. */
+.scroller { min-height: 0; overflow-y: auto }
+
+fieldset { display: grid; gap: 0.5rem; min-width: 0; margin: 0; padding: 3px; border: 0 }
 .pair { display: grid; grid-template-columns: repeat(2, minmax(0, 1fr)); gap: 0.5rem }
 button, select { min-height: 2.75rem; background-color: var(--stage-control); font-size: 1rem }
 .chooser { grid-template-columns: minmax(0, 1fr) 8.25rem }

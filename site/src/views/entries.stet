@@ -52,30 +52,36 @@ pub view Entries(
     <h3>"At the next change"</h3>
     <div class="body">
       if @closed is some(why) { <p class="alert" role="status">{why}</p> }
-      <fieldset disabled={@closed is not none}>
-        <div class="pair">
-          for role in Role.all {
-            <button on.click={on.enter(:arrive(role))}>"A {role.name} arrives"</button>
+      <div class="scroller">
+        <fieldset disabled={@closed is not none}>
+          <div class="pair">
+            for role in Role.all {
+              <button on.click={on.enter(:arrive(role))}>"A {role.name} arrives"</button>
+            }
+          </div>
+          <Chooser dancers={@present} movement={:leaves} on.choose={on.enter(:leave(value))}/>
+          if not @away.is_empty() {
+            <Chooser
+              dancers={@away}
+              movement={:comes_back}
+              on.choose={on.enter(:come_back(value))}
+            />
           }
-        </div>
-        <Chooser dancers={@present} movement={:leaves} on.choose={on.enter(:leave(value))}/>
-        if not @away.is_empty() {
-          <Chooser dancers={@away} movement={:comes_back} on.choose={on.enter(:come_back(value))}/>
-        }
-        if attendance.is_new_circle(round + 1) {
-          <StepPicker
-            rotation={attendance.lineups[round + 1].rotation()}
-            picked={attendance.picks.get(round + 1)}
-            on.pick={on.enter(:pick(value))}
-          />
-        }
-        if @due.is_empty() { <p class="muted">"Nobody is due to arrive or leave."</p> }
-        <ul aria-label="Entries">
-          for entry in @due key entry {
-            <Listed entry={entry} on.take_back={on.enter(:take_back(entry.dancer))}/>
+          if attendance.is_new_circle(round + 1) {
+            <StepPicker
+              rotation={attendance.lineups[round + 1].rotation()}
+              picked={attendance.picks.get(round + 1)}
+              on.pick={on.enter(:pick(value))}
+            />
           }
-        </ul>
-      </fieldset>
+          if @due.is_empty() { <p class="muted">"Nobody is due to arrive or leave."</p> }
+          <ul aria-label="Entries">
+            for entry in @due key entry {
+              <Listed entry={entry} on.take_back={on.enter(:take_back(entry.dancer))}/>
+            }
+          </ul>
+        </fieldset>
+      </div>
       if @closed is none and refusal is some(why) {
         <p class="alert danger" role="alert">{reason(why)}</p>
       }

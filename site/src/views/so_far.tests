@@ -67,7 +67,9 @@ test "on a phone, the countdown and a new circle's news stay in sight beside eac
     (last_tab, close) = (tab.bounding_box("So far"), tab.bounding_box("Close the timer"))
     expect last_tab.x + last_tab.width <= close.x or last_tab.y >= close.y + close.height
     for (pane, content) in [
-      ("Circle", ".room"), ("Arrive or leave", ".entries fieldset"), ("So far", ".figures"),
+      ("Circle", ".room"),
+      ("Arrive or leave", ".entries .scroller"),
+      ("So far", ".figures"),
     ] {
       tab.click(pane)
       expect not tab.overflows_horizontally(css(content))

@@ -50,7 +50,9 @@ test "nothing in the timer has to be scrolled sideways, in any window from 320 p
   tab = start_class(query)
   enter(tab, "A leader arrives")
   for (pane, content) in [
-    ("Circle", ".board"), ("Arrive or leave", ".entries fieldset"), ("So far", ".figures"),
+    ("Circle", ".board"),
+    ("Arrive or leave", ".entries .scroller"),
+    ("So far", ".figures"),
   ] {
     tab.click(pane)
     for (width, height) in windows(seed) {
