@@ -136,6 +136,20 @@ async function allThatShowsCanBeRead(theme) {
   assert.deepEqual([...faint], [], `these are too faint in a ${theme} theme: ${[...faint].join(", ")}`)
 }
 
+// Those who sit down or get up change color on the way round.
+async function everyTagHasItsColorByTheEndOfAGlide() {
+  const tab = await runTheClass(await open("", "light"))
+  await tab.emulate({ "forced-colors": "active", "prefers-reduced-motion": "no-preference" })
+  const colors = `[...document.querySelectorAll(".room .token > *")].map(it => getComputedStyle(it).fill)`
+  const onArrival = await tab.run(`new Promise(done => {
+    addEventListener("transitionend", it => it.propertyName === "transform" && done(${colors}), true)
+    ms += 180_000
+  })`, { awaitPromise: true })
+  await tab.screenshot()
+  assert.deepEqual(onArrival, await tab.run(colors), "some tags were still changing color")
+  await tab.close()
+}
+
 try {
   for (const theme of ["light", "dark"]) {
     await roundTwoHasOneCircleAndOneCall(theme)
@@ -145,6 +159,7 @@ try {
   }
 
   await theTimerHidesThePageOnAnyScreen("light", "none")
+  await everyTagHasItsColorByTheEndOfAGlide()
 } finally {
   await stop()
 }
