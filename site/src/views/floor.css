@@ -38,5 +38,8 @@ text {
 }
 
 @media (prefers-reduced-motion: no-preference) {
-  .glides :is(.token, text) { transition: transform 0.9s ease-in-out, fill 0.3s 0.5s }
+  .glides .token { transition: transform 0.9s ease-in-out }
+
+  /* If the token's own fill faded, Chromium would hold back its tag's until that was over. */
+  .glides .token > * { transition: transform 0.9s ease-in-out, fill 0.3s 0.5s }
 }
