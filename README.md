@@ -122,8 +122,7 @@ Where the ticket was open:
 - **"Arrive or leave" gives way to "Circle"** when the class moves on into a new circle, unless that
   would hide the reason for a refusal made in that same press.
 
-**A question for the owner: may a picked step be a trap?** The ticket allows any step from 1 to 60,
-but the one before says it must hold that every new circle's step is complete. That rule is kept:
+**A picked step may not be a trap,** since every new circle's step has to be complete.
 
 - **A step that would be a trap in the new circle can't be picked,** and the list of steps says so.
 - **If another entry makes the pick a trap,** the entry is still taken. The circle gets the step that

@@ -3,6 +3,10 @@
 "The salsa class" is the one that the page opens with: 8 leaders, 11 followers, a step of 2, and
 30 minutes of 3:00.
 
+The bugs in both reviews of 5656517 have since been fixed, and the owner has answered their
+questions. "Start over" asks first, an open timer prints the plan, and a pick may not be a trap. In
+all else, the page stays as it is.
+
 ## 2027-01-09, after picking a step (5656517)
 
 One small bug, in the bell. No partner, wait, step or count was wrong.
