@@ -223,7 +223,8 @@ that's within its limits. A slip there would panic, and not give a wrong answer.
   call are in sight on a screen as small as 320 by 568. The buttons below them may need scrolling to
   there, and so may the end of a call that names dozens of dancers.
 - That the countdown, the call and each tab fit across the window, in fixed and generated sizes from
-  320 pixels wide. That's at the usual size of text, and in this one browser's fonts.
+  320 pixels wide, and with a desktop's scrollbars in test/narrow_window.mjs. That's at the usual size
+  of text, and in this one browser's fonts.
 - That taking back a round's only entry leaves no trace. Random mixes of entries, picks, taking back
   and going back are compared with a plain model, which keeps lists of entries and picks, tries every
   mover at the top and walks the whole practice.

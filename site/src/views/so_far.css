@@ -8,4 +8,7 @@
 .figures :global(th svg) { width: 0.7rem }
 .figures :global(th:first-child button) { flex-direction: row }
 
-.has-left { color: var(--on-stage); font-size: 0.8rem; font-style: italic }
+.has-left { display: inline-block; white-space: pre; color: var(--on-stage); font-size: 0.8rem; font-style: italic }
+
+/* In a narrow pane, "has left" goes under the dancer's tag. */
+.figures :global(td:first-child) { white-space: normal }
