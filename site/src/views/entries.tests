@@ -1,7 +1,7 @@
 import test_tabs { BrowserTab, css, open_tab, wait }
 import ./teaching {
-  called, drawn, drawn_at_top, enter, go_back, listed, pick, reasons, skip_ahead, start_class,
-  time_shown,
+  called, drawn, drawn_at, drawn_at_top, enter, go_back, listed, pane_shown, pick, reasons,
+  skip_ahead, start_class, time_shown,
 }
 
 with test_tabs
@@ -17,6 +17,7 @@ test "a follower who arrives in round 3 joins a new circle in round 4" {
   expect listed(tab) == ["F12 arrives in round 4"]
   expect time_shown(tab) == ["Round 3 of 10", "2:48"]
   expect called(tab) == ["F4, F7 and F11 sit out.", "Next: A new circle. {news}"]
+  tab.click("Circle")
   expect drawn(tab, ".waiting") == ["F4", "F7", "F11"] and not drawn(tab, "").has("F12")
   wait(168s)
   expect time_shown(tab) == ["Round 4 of 10", "3:00"]
@@ -37,7 +38,6 @@ test "the others keep their numbers when L1 leaves" {
   enter(tab, "L1 leaves")
   expect listed(tab) == ["L1 leaves in round 5"]
   skip_ahead(tab, 1)
-  expect listed(tab) == []
   expect called(tab) == [
     "F3, F6, F8 and F11 sit out.",
     "New circle: L1 leaves. F9 and L2 start at the top.",
@@ -45,6 +45,8 @@ test "the others keep their numbers when L1 leaves" {
   ]
   expect drawn(tab, ".leader") == ["L2", "L3", "L4", "L5", "L6", "L7", "L8"]
   expect drawn_at_top(tab) == ["F9", "L2"]
+  tab.click("Arrive or leave")
+  expect listed(tab) == []
 }
 
 test "the planned step returns when F5 comes back" {
@@ -67,7 +69,7 @@ test "the planned step returns when F5 comes back" {
     "New circle: F5 joins. F4 and L1 start at the top.",
     "Next: Followers move 2 places clockwise.",
   ]
-  expect drawn(tab, "[style*='rotate(32.']") == ["F5", "L2"]
+  expect drawn_at(tab, 1) == ["F5", "L2"]
 }
 
 test "two entries take effect together" {
@@ -84,7 +86,7 @@ test "two entries take effect together" {
     "New circle: L9 joins. F11 leaves. F2 and L1 start at the top.",
     "Next: Followers move 1 place clockwise.",
   ]
-  expect drawn(tab, "[style*='rotate(288deg)']") == ["L9", "F10"]
+  expect drawn_at(tab, 8) == ["F10", "L9"]
 }
 
 test "the leaders start to move once they outnumber the followers" {
@@ -110,12 +112,14 @@ test "going back shows the same rounds, and an entry can be taken back only just
   enter(tab, "A follower arrives")
   skip_ahead(tab, 2)
   go_back(tab, 3)
+  tab.click("Arrive or leave")
   expect reasons(tab)
     == ["Nothing can be entered or taken back until round 3, since an entry is due in round 4."]
   for control in ["A leader arrives", "Who leaves?", "Take back: F12 arrives"] {
     expect tab.is_disabled(control)
   }
 
+  tab.click("Circle")
   expect drawn(tab, ".waiting") == ["F2", "F6", "F9"] and not drawn(tab, "").has("F12")
   skip_ahead(tab, 2)
   expect called(tab) == ["Change partners!", "New circle: F12 joins. F10 and L1 start at the top."]
@@ -126,6 +130,7 @@ test "going back shows the same rounds, and an entry can be taken back only just
   expect listed(tab) == [] and reasons(tab) == []
   skip_ahead(tab, 1)
   expect called(tab) == ["Change partners!", "Followers move 2 places clockwise."]
+  tab.click("Circle")
   expect drawn_at_top(tab) == ["F6", "L1"] and drawn(tab, ".waiting") == ["F2", "F5", "F9"]
 }
 
@@ -144,6 +149,7 @@ test "a role is never left empty, and starting over brings back the planned clas
   wait(190s)
   expect called(tab)[..2]
     == ["F1 sits out.", "New circle: L2 joins. L1 leaves. F2 and L2 start at the top."]
+  tab.click("Arrive or leave")
   expect reasons(tab) == []
   expect tab.address() == "/{query}" and tab.texts(css(".stage .token")) == ["L1", "F1", "F2"]
   skip_ahead(tab, 2)
@@ -153,7 +159,9 @@ test "a role is never left empty, and starting over brings back the planned clas
   expect reasons(tab) == ["The class is over, so nothing more can be entered."]
   tab.click("Start over")
   tab.click("Start it over")
-  expect listed(tab) == [] and drawn_at_top(tab) == ["F1", "L1"]
+  expect listed(tab) == []
+  tab.click("Circle")
+  expect drawn_at_top(tab) == ["F1", "L1"]
   skip_ahead(tab, 1)
   expect drawn(tab, "") == ["F1", "F2", "L1"] and tab.address() == "/{query}"
 }
@@ -202,6 +210,7 @@ test "going back to round 1 keeps the entries, even while paused and after the l
   ]
   skip_ahead(tab, 1)
   go_back(tab, 1)
+  tab.click("Arrive or leave")
   expect listed(tab) == ["L2 arrives in round 2"] and tab.is_visible("Resume")
   tab.press("escape")
   tab.click("Keep going")
@@ -211,6 +220,7 @@ test "going back to round 1 keeps the entries, even while paused and after the l
   skip_ahead(tab, 2)
   tab.click("Start over")
   tab.click("Start it over")
+  tab.click("Arrive or leave")
   expect listed(tab) == [] and tab.is_visible("Start")
 }
 
@@ -234,8 +244,6 @@ test "going Back closes the timer, though the other class would be past this one
   tab.back()
   expect time_shown(tab) == [] and tab.value("Time per partner") == "0:10"
 }
-
-fn pane_shown(tab: BrowserTab) -> Text { tab.texts(css(".board [aria-selected=true]")).join("") }
 
 test "the circle is shown as a new one begins, and not at any other change" {
   set_time_limit(120s)

@@ -8,6 +8,7 @@ test "a newcomer is counted from the round that they join, and not listed before
   tab = start_class("")
   skip_ahead(tab, 2)
   enter(tab, "A follower arrives")
+  tab.click("So far")
   expect rows(tab).last() == "F11 1 2 1"
   skip_ahead(tab, 1)
   expect rows(tab).last() == "F12 0 1 0"
@@ -24,6 +25,7 @@ test "someone who has left is still listed, and is marked once they've gone" {
   tab = start_class("")
   skip_ahead(tab, 3)
   enter(tab, "L1 leaves")
+  tab.click("So far")
   expect rows(tab)[0] == "L1 4 0 4"
   skip_ahead(tab, 7)
   expect rows(tab).filter(row => row.contains("left")) == ["L1 has left 4 0 4"]
@@ -37,6 +39,7 @@ test "a round away is neither a dance nor a wait" {
   skip_ahead(tab, 3)
   enter(tab, "F5 comes back")
   skip_ahead(tab, 6)
+  tab.click("So far")
   expect rows(tab).has("F5 5 2 5")
 }
 
@@ -45,12 +48,15 @@ test "a late leader's share of the waiting goes to those who came on time" {
   skip_ahead(tab, 1)
   enter(tab, "A leader arrives")
   skip_ahead(tab, 5)
+  tab.click("So far")
   expect rows(tab)[..5].map(row => row.words().list()[2]) == ["1", "1", "1", "1", "0"]
 }
 
 test "the largest class is listed whole" {
   set_time_limit(120s)
-  listed = rows(start_class("?leaders=60&followers=60&minutes=3"))
+  tab = start_class("?leaders=60&followers=60&minutes=3")
+  tab.click("So far")
+  listed = rows(tab)
   expect listed.size == 120 and listed.last() == "F60 1 0 1"
 }
 

@@ -13,6 +13,7 @@ test "Start over asks first, and only a yes drops the class" {
   enter(tab, "A leader arrives")
   skip_ahead(tab, 7)
   wait(181s)
+  tab.click("So far")
   figures = rows(tab)
   expect figures.has("L9 7 0 7") and figures.has("F4 7 3 6")
   for is_by_key in [false, true] {

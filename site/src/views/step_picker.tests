@@ -1,6 +1,7 @@
 import test_tabs { BrowserTab, css, wait }
 import ./teaching {
-  called, drawn, drawn_at_top, enter, go_back, pick, reasons, skip_ahead, start_class, time_shown,
+  called, drawn, drawn_at_top, enter, go_back, pane_shown, pick, reasons, skip_ahead, start_class,
+  time_shown,
 }
 
 with test_tabs
@@ -8,7 +9,7 @@ with test_tabs
 const picker = "New circle's step"
 
 fn step_shown(tab: BrowserTab) -> Text? {
-  tab.click("Arrive or leave")
+  expect pane_shown(tab) == "Arrive or leave"
   if tab.is_visible(picker) { tab.value(picker) } else { none }
 }
 
@@ -28,6 +29,7 @@ test "a picked step gets its own couple at the top, and is the one that's called
   set_time_limit(120s)
   tab = start_class("")
   skip_ahead(tab, 2)
+  tab.click("Arrive or leave")
   expect step_shown(tab) is none
   wait(10500ms)
   enter(tab, "A leader arrives")
@@ -37,14 +39,18 @@ test "a picked step gets its own couple at the top, and is the one that's called
   news = "L9 joins. F7 and L1 start at the top."
   expect step_shown(tab) == "3" and note(tab) == "" and tab.address() == "/"
   expect called(tab) == ["F4, F7 and F11 sit out.", "Next: A new circle. {news}"]
+  tab.click("Circle")
   expect drawn(tab, ".waiting") == ["F4", "F7", "F11"]
   wait(2s)
   expect time_shown(tab) == ["Round 3 of 10", "2:48"]
   wait(178s)
   step = "Followers move 3 places clockwise."
   expect called(tab) == ["F1 and F6 sit out.", "New circle: {news}", "Next: {step}"]
-  expect drawn_at_top(tab) == ["F7", "L1"] and step_shown(tab) is none
+  expect drawn_at_top(tab) == ["F7", "L1"]
+  tab.click("Arrive or leave")
+  expect step_shown(tab) is none
   skip_ahead(tab, 1)
+  tab.click("Circle")
   expect called(tab) == ["Change partners!", step] and drawn_at_top(tab) == ["F4", "L1"]
   expect tab.address() == "/" and tab.value("Places to move") == "2"
 }
@@ -57,6 +63,7 @@ test "a pick stays through other entries, and goes with the last of them" {
   skip_ahead(tab, 1)
   expect drawn_at_top(tab) == ["F7", "L1"] and drawn(tab, ".waiting") == ["F3", "F6", "F10"]
   go_back(tab, 1)
+  tab.click("Arrive or leave")
   expect step_shown(tab) == "3"
   tab.click("Take back: L9 arrives")
   expect step_shown(tab) == "3"
@@ -109,6 +116,7 @@ test "going back keeps a pick, and starting over drops it" {
   pick(tab, 2)
   expect_the_leaders_to_move_two(tab)
   go_back(tab, 3)
+  tab.click("Arrive or leave")
   expect step_shown(tab) is none
   expect reasons(tab)
     == ["Nothing can be entered or taken back until round 2, since an entry is due in round 3."]
@@ -148,6 +156,7 @@ test "a step is shown but can't be changed while an entry is due after its circl
   skip_ahead(tab, 1)
   enter(tab, "F1 leaves")
   go_back(tab, 1)
+  tab.click("Arrive or leave")
   expect step_shown(tab) == "3" and tab.is_disabled(picker)
   expect reasons(tab)
     == ["Nothing can be entered or taken back until round 4, since an entry is due in round 5."]
@@ -178,6 +187,7 @@ test "if an entry makes the pick a trap, the step that's used in its place is sh
   skip_ahead(tab, 1)
   expect called(tab)[2] == "Next: Followers move 7 places clockwise."
   go_back(tab, 1)
+  tab.click("Arrive or leave")
   expect step_shown(tab) == "7"
   tab.click("Take back: F12 arrives")
   expect step_shown(tab) == "8" and note(tab) == ""

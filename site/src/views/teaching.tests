@@ -1,4 +1,4 @@
-// What the tests do and read in the timer.
+// What the tests do in the timer, and then what they read there. Reading presses nothing.
 import test_tabs { BrowserTab, css, open_tab, wait }
 
 // The query is empty for the salsa class.
@@ -27,33 +27,53 @@ pub fn enter(tab: BrowserTab, entry: Str) {
 
 pub fn pick(tab: BrowserTab, step: Int) { tab.type("New circle's step", "{step}") }
 
-pub fn listed(tab: BrowserTab) -> List<Text> {
-  tab.click("Arrive or leave")
-  tab.texts(css(".entries li span"))
-}
-
-pub fn reasons(tab: BrowserTab) -> List<Text> {
-  tab.click("Arrive or leave")
-  tab.texts(css(".entries .alert"))
-}
-
-// The rows of "So far". Each has a dancer, and then their dances, waits and partners.
-pub fn rows(tab: BrowserTab) -> List<Text> {
-  tab.click("So far")
-  tab.texts(css(".so-far tbody td")).chunks(4).map(cells => cells.join(" "))
-}
-
-pub fn time_shown(tab: BrowserTab) -> List<Text> { tab.texts(css(".board :is(h2, .countdown)")) }
+pub fn time_shown(tab: BrowserTab) -> List<Text> { tab.texts(css(".board > :is(h2, p)")) }
 
 pub fn called(tab: BrowserTab) -> List<Text> { tab.texts(css(".call p")) }
 
-pub fn drawn(tab: BrowserTab, selector: Str) -> List<Text> {
-  tab.click("Circle")
-  tab.texts(css(".room .token{selector}")).sorted_by(tag => (tag.size, tag))
+pub fn pane_shown(tab: BrowserTab) -> Text {
+  tab.texts(css(".board [aria-selected=true]")).join("")
 }
 
-// Those who are drawn a whole number of turns from the top.
+// A pane that isn't showing would seem to be empty, so reading one fails the test.
+pub fn texts_in(tab: BrowserTab, pane: Str, selector: Str) -> List<Text> {
+  expect pane_shown(tab) == pane
+  tab.texts(css(selector))
+}
+
+pub fn listed(tab: BrowserTab) -> List<Text> {
+  texts_in(tab, "Arrive or leave", ".entries li span")
+}
+
+pub fn reasons(tab: BrowserTab) -> List<Text> {
+  texts_in(tab, "Arrive or leave", ".entries .alert")
+}
+
+// Each has a dancer, and then their dances, waits and partners.
+pub fn rows(tab: BrowserTab) -> List<Text> {
+  texts_in(tab, "So far", ".so-far tbody td").chunks(4).map(cells => cells.join(" "))
+}
+
+pub fn drawn(tab: BrowserTab, selector: Str) -> List<Text> {
+  texts_in(tab, "Circle", ".room .token{selector}").sorted_by(tag => (tag.size, tag))
+}
+
+// How many places clockwise from the top a dancer is drawn, counting a mover's laps. It comes from
+// an angle, which a browser may round.
+fn places_drawn(tab: BrowserTab, tag: Str) -> Int {
+  style = tab.attribute(css(".room [data-dancer={tag}]"), "style") else panic("it has a style")
+  (_, some(rest)) = style.cut_text("rotate(") else panic("it's rotated into place")
+  degrees = rest.cut_text("deg").0.to_float() else panic("its angle is a number")
+  places = degrees / 360.0 * F64(tab.count(css(".room .spot")))
+  expect (places - places.round()).abs() < 0.001
+  places.round().to_int() else panic("its angle is finite")
+}
+
+pub fn drawn_at(tab: BrowserTab, places_from_top: Int) -> List<Text> {
+  drawn(tab, "").filter(tag => places_drawn(tab, tag) == places_from_top).sorted()
+}
+
 pub fn drawn_at_top(tab: BrowserTab) -> List<Text> {
-  turns = List.filled_by(5, laps => "[style*='rotate({360 * laps}deg)']")
-  drawn(tab, ":is({turns.join(", ")})").sorted()
+  lap = tab.count(css(".room .spot"))
+  drawn(tab, "").filter(tag => places_drawn(tab, tag) % lap == 0).sorted()
 }
