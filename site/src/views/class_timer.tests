@@ -1,5 +1,6 @@
 import random
 import test_tabs { BrowserTab, css, open_tab, wait }
+import ./device { QuietDevice }
 
 with test_tabs
 
@@ -107,15 +108,6 @@ test "the call to change is for five seconds, and not in the first round" {
 
 test "a class in which nobody can dance can't be run" {
   expect open_tab("/?leaders=0").is_disabled("Run the class")
-}
-
-type QuietDevice {}
-
-QuietDevice is Device {
-  fn prepare_bell(self) {}
-  fn ring_bell(self, _is_final: Bool) {}
-  fn keep_awake(self, _is_wanted: Bool) {}
-  fn next_beat(self) -> Device.next_beat { :no_sound }
 }
 
 test "the bell rings once at each change and at the end, unless it's off"

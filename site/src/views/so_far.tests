@@ -1,4 +1,4 @@
-import test_tabs { css }
+import test_tabs
 import ./teaching { enter, go_back, rows, skip_ahead, start_class }
 
 with test_tabs
@@ -58,31 +58,4 @@ test "the largest class is listed whole" {
   tab.click("So far")
   listed = rows(tab)
   expect listed.size == 120 and listed.last() == "F60 1 0 1"
-}
-
-test "on a phone, the countdown and a new circle's news stay in sight beside each pane" {
-  set_time_limit(120s)
-  tab = start_class("?minutes=9")
-  enter(tab, "L1 leaves")
-  enter(tab, "A follower arrives")
-  tab.click("Pause")
-  skip_ahead(tab, 1)
-  for _ in 0..6 { enter(tab, "A leader arrives") }
-  for (width, height) in [(320, 568), (390, 740), (568, 320), (740, 360)] {
-    tab.resize(width, height)
-    (last_tab, close) = (tab.bounding_box("So far"), tab.bounding_box("Close the timer"))
-    expect last_tab.x + last_tab.width <= close.x or last_tab.y >= close.y + close.height
-    for (pane, content) in [
-      ("Circle", ".room"),
-      ("Arrive or leave", ".entries .scroller"),
-      ("So far", ".figures"),
-    ] {
-      tab.click(pane)
-      expect not tab.overflows_horizontally(css(content))
-      for selector in [".pane", ".countdown", ".news"] {
-        box = tab.bounding_box(css(selector))
-        expect box.y >= 0.0 and box.y + box.height <= F64(height)
-      }
-    }
-  }
 }

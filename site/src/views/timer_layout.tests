@@ -1,9 +1,16 @@
 // Where the timer's parts fall in the window.
 import random
 import test_tabs { BrowserTab, css, wait }
-import ./teaching { called, enter, start_class, time_shown }
+import ./teaching { called, enter, skip_ahead, start_class, time_shown }
 
 with test_tabs
+
+// Each tab, and what could be too wide while it's showing.
+const panes = [
+  ("Circle", ".room, .board"),
+  ("Arrive or leave", ".entries .scroller"),
+  ("So far", ".figures"),
+]
 
 fn expect_the_countdown_and_call_in_sight(tab: BrowserTab, width: Int, height: Int) {
   for box in tab.bounding_boxes(css(".countdown, .call p")) {
@@ -49,17 +56,36 @@ test "nothing in the timer has to be scrolled sideways, in any window from 320 p
   )
   tab = start_class(query)
   enter(tab, "A leader arrives")
-  for (pane, content) in [
-    ("Circle", ".board"),
-    ("Arrive or leave", ".entries .scroller"),
-    ("So far", ".figures"),
-  ] {
+  for (pane, content) in panes {
     tab.click(pane)
     for (width, height) in windows(seed) {
       tab.resize(width, height)
       expect not tab.overflows_horizontally(css(".timer, .pane, .board [role=tablist], {content}"))
       for box in tab.bounding_boxes(css(".countdown, .call p")) {
         expect box.x >= 0.0 and box.x + box.width <= F64(width)
+      }
+    }
+  }
+}
+
+test "on a phone, the countdown and a new circle's news stay in sight beside each pane" {
+  set_time_limit(120s)
+  tab = start_class("?minutes=9")
+  enter(tab, "L1 leaves")
+  enter(tab, "A follower arrives")
+  tab.click("Pause")
+  skip_ahead(tab, 1)
+  for _ in 0..6 { enter(tab, "A leader arrives") }
+  for (width, height) in [(320, 568), (390, 740), (568, 320), (740, 360)] {
+    tab.resize(width, height)
+    (last_tab, close) = (tab.bounding_box("So far"), tab.bounding_box("Close the timer"))
+    expect last_tab.x + last_tab.width <= close.x or last_tab.y >= close.y + close.height
+    for (pane, content) in panes {
+      tab.click(pane)
+      expect not tab.overflows_horizontally(css(content))
+      for selector in [".pane", ".countdown", ".news"] {
+        box = tab.bounding_box(css(selector))
+        expect box.y >= 0.0 and box.y + box.height <= F64(height)
       }
     }
   }

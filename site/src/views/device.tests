@@ -1,0 +1,10 @@
+// It does nothing, so a test can count what the timer asked of it. Nor does it give a beat, which in
+// Chromium would come by the real clock, and have the timer look at the test's at any moment.
+pub data QuietDevice {}
+
+pub QuietDevice is Device {
+  fn prepare_bell(self) {}
+  fn ring_bell(self, _is_final: Bool) {}
+  fn keep_awake(self, _is_wanted: Bool) {}
+  fn next_beat(self) -> Device.next_beat { :no_sound }
+}
