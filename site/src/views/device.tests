@@ -8,3 +8,5 @@ pub QuietDevice is Device {
   fn keep_awake(self, _is_wanted: Bool) {}
   fn next_beat(self) -> Device.next_beat { :no_sound }
 }
+
+pub fn is_kept_awake() -> Bool { Device.keep_awake.calls.last()?.args.is_wanted else false }

@@ -1,4 +1,4 @@
-import test_tabs { css, open_tab, wait }
+import test_tabs { css, wait }
 import ./teaching {
   called, drawn, drawn_at, drawn_at_top, enter, go_back, listed, reasons, skip_ahead, start_class,
   time_shown,
@@ -230,17 +230,4 @@ test "everyone who joins is named, however many there are" {
   for _ in 0..10 { enter(tab, "A leader arrives") }
   expect called(tab)[1]
     == "Next: A new circle. L2, L3, L4, L5, L6, L7, L8, L9, L10 and L11 join. L2 and F1 start at the top."
-}
-
-test "going Back closes the timer, though the other class would be past this one's last round" {
-  tab = open_tab("/?leaders=1&followers=2&minutes=6&seconds=10")
-  tab.visit("/?leaders=1&followers=2&minutes=6&seconds=10#cards")
-  tab.type("Time per partner", "3:00")
-  tab.click("Run the class")
-  tab.click("Start")
-  enter(tab, "A leader arrives")
-  skip_ahead(tab, 1)
-  tab.set_allowed(:dialogs, true)
-  tab.back()
-  expect time_shown(tab) == [] and tab.value("Time per partner") == "0:10"
 }

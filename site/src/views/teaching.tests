@@ -1,10 +1,18 @@
 // What the tests do in the timer, and then what they read there. Reading presses nothing.
 import test_tabs { BrowserTab, css, open_tab, wait }
 
+pub const three_short_rounds = "?minutes=1&seconds=20"
+
 // The query is empty for the salsa class.
-pub fn start_class(query: Str) -> BrowserTab {
+pub fn open_timer(query: Str) -> BrowserTab {
   tab = open_tab("/{query}")
   tab.click("Run the class")
+  tab
+}
+
+// It leaves the class half a second in, so that a wait of whole seconds never ends as a round does.
+pub fn start_class(query: Str) -> BrowserTab {
+  tab = open_timer(query)
   tab.click("Start")
   wait(500ms)
   tab
@@ -28,6 +36,10 @@ pub fn enter(tab: BrowserTab, entry: Str) {
 pub fn pick(tab: BrowserTab, step: Int) { tab.type("New circle's step", "{step}") }
 
 pub fn time_shown(tab: BrowserTab) -> List<Text> { tab.texts(css(".board > :is(h2, p)")) }
+
+pub fn round_shown(tab: BrowserTab) -> Int {
+  time_shown(tab)[0].words().list()[1].to_int() else panic("the heading has the round's number")
+}
 
 pub fn called(tab: BrowserTab) -> List<Text> { tab.texts(css(".call p")) }
 
