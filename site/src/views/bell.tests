@@ -1,9 +1,10 @@
 // When the bell rings, and when the timer asks for its sound.
 import random
 import test_tabs { css, wait }
-import ./device { Device, QuietDevice }
+import ./device { Device, QuietDevice, bells_rung }
 import ./teaching {
-  enter, open_timer, pick, round_shown, start_class, three_short_rounds, time_shown,
+  called, enter, go_back, open_timer, pick, reasons, round_shown, skip_ahead, start_class,
+  three_short_rounds, time_shown,
 }
 
 with test_tabs
@@ -18,7 +19,7 @@ test "the bell rings once at each change and at the end, unless it's off" {
   wait(19s)
   expect Device.ring_bell.calls.size == 0
   wait(1m)
-  expect Device.ring_bell.calls.map(call => call.args.is_final) == [false, false, true]
+  expect bells_rung() == [false, false, true]
   tab.click("Ring at each change")
   tab.click("Start over")
   tab.click("Start it over")
@@ -41,7 +42,35 @@ test "entries and picks don't move the bell, or add one" {
   }
 
   wait(1m)
-  expect Device.ring_bell.calls.map(call => call.args.is_final) == [false, false, true]
+  expect bells_rung() == [false, false, true]
+}
+
+test "going back from the end runs round 2 of 3 again, and neither that nor skipping rings" {
+  set_time_limit(120s)
+  tab = start_class("?minutes=10")
+  wait(9m)
+  expect time_shown(tab) == ["Round 3 of 3", "0:00"] and bells_rung() == [false, false, true]
+  go_back(tab, 1)
+  expect time_shown(tab) == ["Round 2 of 3", "3:00"] and tab.is_visible("Pause")
+  expect called(tab) == ["F2, F6 and F9 sit out.", "Next: Followers move 2 places clockwise."]
+  wait(1500ms)
+  expect time_shown(tab) == ["Round 2 of 3", "2:59"]
+  skip_ahead(tab, 2)
+  tab.click("Close the timer")
+  wait(1s)
+  expect tab.count(css("dialog:modal")) == 0 and bells_rung() == [false, false, true]
+}
+
+test "a practice that's shorter than the time per partner is one round, with one bell" {
+  set_time_limit(120s)
+  tab = start_class("?minutes=2")
+  expect time_shown(tab) == ["Round 1 of 1", "2:00"] and called(tab)[1] == "This is the last round."
+  tab.click("Arrive or leave")
+  expect reasons(tab) == ["This is the last round, so nothing more can be entered."]
+  wait(119s)
+  expect bells_rung() == []
+  wait(1s)
+  expect bells_rung() == [true]
 }
 
 // The model keeps its own count of the time danced. Each press comes just before a round's end or

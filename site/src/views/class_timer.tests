@@ -53,6 +53,15 @@ test "the call to change is for five seconds, and not in the first round" {
   expect called(tab)[0] == "L2, L6 and L9 sit out."
 }
 
+test "the page and the timer name nine who sit out, but only eight of ten" {
+  (followers, call) = each(
+    (11, "F2, F3, F4, F5, F7, F8, F9, F10 and F11 sit out."),
+    (12, "F2, F3, F4, F5, F6, F8, F9, F10 and 2 others sit out."),
+  )
+  tab = open_timer("?leaders=2&followers={followers}&step=1")
+  expect tab.texts(css(".stage .caption")) == [call] and called(tab)[0] == call
+}
+
 test "a class in which nobody can dance can't be run" {
   expect open_tab("/?leaders=0").is_disabled("Run the class")
 }

@@ -1,8 +1,11 @@
 // The ways out of the timer: its own button, Escape, leaving the page and going Back.
 import random
 import test_tabs { css, open_tab, wait }
-import ./device { Device, QuietDevice, is_kept_awake }
-import ./teaching { enter, open_timer, skip_ahead, start_class, three_short_rounds, time_shown }
+import ./device { Device, QuietDevice, bells_rung, is_kept_awake }
+import ./teaching {
+  drawn_at_top, enter, open_timer, pane_shown, skip_ahead, start_class, three_short_rounds,
+  time_shown,
+}
 
 with test_tabs
 
@@ -29,6 +32,20 @@ test "a stray Escape doesn't end a class that's paused" {
   tab.press("escape")
   tab.click("Keep going")
   expect time_shown(tab)[1] == "0:18" and tab.is_visible("Resume")
+}
+
+test "the class goes on into a new circle behind a question that's left unanswered"
+    with Device = QuietDevice {} {
+  set_time_limit(120s)
+  tab = start_class("")
+  enter(tab, "A leader arrives")
+  tab.click("Close the timer")
+  wait(3m)
+  expect bells_rung() == [false] and tab.is_visible("End the class?")
+  tab.click("Keep going")
+  expect time_shown(tab) == ["Round 2 of 10", "3:00"] and tab.is_visible("Pause")
+  expect pane_shown(tab) == "Circle" and drawn_at_top(tab) == ["F8", "L1"]
+  expect bells_rung() == [false]
 }
 
 test "eight Escapes in a row ask and dismiss by turns, while the class runs on" {

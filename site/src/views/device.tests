@@ -9,4 +9,7 @@ pub QuietDevice is Device {
   fn next_beat(self) -> Device.next_beat { :no_sound }
 }
 
+// Whether each bell so far was the one that ends the class.
+pub fn bells_rung() -> List<Bool> { Device.ring_bell.calls.map(call => call.args.is_final) }
+
 pub fn is_kept_awake() -> Bool { Device.keep_awake.calls.last()?.args.is_wanted else false }

@@ -1,7 +1,7 @@
 // When the timer switches from one of its tabs to another by itself.
 import test_tabs { BrowserTab, css, wait }
 import ./device { Device, QuietDevice }
-import ./teaching { called, enter, pane_shown, pick, skip_ahead, start_class, time_shown }
+import ./teaching { called, enter, go_back, pane_shown, pick, skip_ahead, start_class, time_shown }
 
 with test_tabs
 
@@ -63,6 +63,20 @@ test "a press that finds a new circle has begun shows it, unless that would hide
   tab.click(button)
   wait(1s)
   expect time_shown(tab)[0] == "Round 2 of 6" and pane_shown(tab) == pane
+}
+
+test "going back switches no tab, even if that press finds a new circle has begun"
+    with Device = QuietDevice {} {
+  set_time_limit(120s)
+  tab = start_class("?leaders=2&followers=3&step=1&minutes=1&seconds=10")
+  skip_ahead(tab, 1)
+  enter(tab, "A leader arrives")
+
+  // Round 3 has begun by the clock, but the timer hasn't looked at that yet.
+  wait(10_020ms)
+  expect time_shown(tab) == ["Round 2 of 6", "0:01"]
+  go_back(tab, 1)
+  expect time_shown(tab)[0] == "Round 1 of 6" and pane_shown(tab) == "Arrive or leave"
 }
 
 test "Arrive or leave stays if it's opened just after a new circle has begun"

@@ -1,4 +1,4 @@
-import test_tabs
+import test_tabs { css }
 import ./teaching { enter, go_back, rows, skip_ahead, start_class }
 
 with test_tabs
@@ -50,6 +50,19 @@ test "a late leader's share of the waiting goes to those who came on time" {
   skip_ahead(tab, 5)
   tab.click("So far")
   expect rows(tab)[..5].map(row => row.words().list()[2]) == ["1", "1", "1", "1", "0"]
+}
+
+test "the rows stay sorted as the class goes on" {
+  set_time_limit(120s)
+  tab = start_class("")
+  skip_ahead(tab, 1)
+  enter(tab, "F5 leaves")
+  skip_ahead(tab, 3)
+  tab.click("So far")
+  tab.click(css(".so-far th button", text: "Dances"))
+  expect rows(tab)[..4] == ["F5 has left 2 0 2", "F4 3 2 3", "F6 3 2 3", "F11 3 2 3"]
+  skip_ahead(tab, 1)
+  expect rows(tab)[..5] == ["F5 has left 2 0 2", "F4 4 2 4", "F6 4 2 4", "F9 4 2 4", "F11 4 2 4"]
 }
 
 test "the largest class is listed whole" {

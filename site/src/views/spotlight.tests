@@ -1,4 +1,5 @@
 import test_tabs { css, open_tab }
+import ./teaching { time_shown }
 
 with test_tabs
 
@@ -41,4 +42,20 @@ test "the spotlight goes out when its dancer leaves" {
   expect tab.texts(css(".token.met")) == ["F10"]
   tab.click("Leaders: less")
   expect tab.value("Spotlight") == "" and tab.count(css(".token.dimmed")) == 0
+}
+
+test "the timer has no spotlight, and leaves the page's as it was" {
+  tab = open_tab("/")
+  tab.type("Spotlight", "F2")
+  tab.click("Next round")
+  tab.click("Run the class")
+  lit = ":is(.spotlit, .met, .dimmed, .trail)"
+  expect time_shown(tab)[0] == "Round 1 of 10" and tab.count(css(".room {lit}")) == 0
+  tab.click(css(".room [data-dancer=F1]"))
+  expect tab.count(css(".room {lit}")) == 0
+  tab.click("Close the timer")
+  expect tab.texts(css(".caption")) == ["F2 sits out, has met 1 of 8 leaders, and has waited once."]
+
+  // That's the 19 dancers, and F2's trail.
+  expect tab.count(css(".stage {lit}")) == 20
 }

@@ -1,6 +1,6 @@
 // "Start over" takes the place of "Pause" at the last bell, so it may be pressed by mistake.
 import test_tabs { BrowserTab, css, wait }
-import ./teaching { called, enter, rows, skip_ahead, start_class, time_shown }
+import ./teaching { called, enter, pane_shown, rows, skip_ahead, start_class, time_shown }
 
 with test_tabs
 
@@ -33,6 +33,21 @@ test "Start over asks first, and only a yes drops the class" {
   expect rows(tab).size == 19 and not rows(tab).any(row => row.starts_with("L9"))
   wait(1500ms)
   expect time_shown(tab)[1] == "2:59"
+}
+
+test "starting over keeps the bell's switch and the tab, and closing the timer doesn't" {
+  set_time_limit(120s)
+  tab = start_class("")
+  tab.click("Ring at each change")
+  tab.click("So far")
+  skip_ahead(tab, 9)
+  wait(181s)
+  tab.click("Start over")
+  tab.click("Start it over")
+  expect time_shown(tab) == ["Round 1 of 10", "3:00"]
+  expect not tab.is_checked("Ring at each change") and pane_shown(tab) == "So far"
+  for button in ["Close the timer", "End it", "Run the class"] { tab.click(button) }
+  expect tab.is_checked("Ring at each change") and pane_shown(tab) == "Circle"
 }
 
 // The class is over, and the main button has the focus.

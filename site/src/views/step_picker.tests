@@ -76,6 +76,20 @@ test "a pick stays through other entries, and goes with the last of them" {
   expect step_shown(tab) == "2"
 }
 
+test "a planned trap is danced until there's a new circle, whose step is complete and no pick" {
+  set_time_limit(120s)
+  tab = start_class("?followers=12&step=3")
+  skip_ahead(tab, 2)
+  expect called(tab) == ["Change partners!", "Followers move 3 places clockwise."]
+  enter(tab, "L1 leaves")
+  expect step_shown(tab) == "1" and note(tab) == ""
+  skip_ahead(tab, 1)
+  wait(6s)
+  expect time_shown(tab)[0] == "Round 4 of 10" and drawn_at_top(tab) == ["F6", "L2"]
+  expect called(tab)[..2]
+    == ["F1, F3, F5, F8 and F10 sit out.", "New circle: L1 leaves. F6 and L2 start at the top."]
+}
+
 test "a later circle gets its step from the plan" {
   set_time_limit(120s)
   tab = start_class("")
