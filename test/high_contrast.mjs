@@ -2,29 +2,26 @@
 // A page test can't force colors, as Windows' contrast themes do. This does that to the built site
 // in Chromium, and looks at the pixels.
 import assert from "node:assert/strict"
-import { openTab, stop } from "./support/chromium.mjs"
+import { stop } from "./support/chromium.mjs"
+import { click, element, openClass, texts } from "./support/page.mjs"
 import { contrast, pointsIn, readPicture } from "./support/png.mjs"
-import { click, handSetClock, runTheClass } from "./support/timer.mjs"
-
-const panes = ["Circle", "Arrive or leave", "So far"]
-const texts = selector => `[...document.querySelectorAll("${selector}")].map(it => it.textContent)`
+import { board, handSetClock, panes, runTheClass } from "./support/timer.mjs"
 
 // WCAG's least contrasts, for text and for drawings.
 const [readable, discernible] = [4.5, 3]
 
-async function open(query, theme, colors = "active") {
-  const tab = await openTab("/", query, handSetClock)
+async function openInTheme(query, theme, colors = "active") {
+  const tab = await openClass(query, handSetClock)
   await tab.resize(1280, 800)
   await tab.emulate({ "forced-colors": colors, "prefers-color-scheme": theme, "prefers-reduced-motion": "reduce" })
-  await tab.expectSoon(`document.querySelector(".run") !== null`, true)
   return tab
 }
 
 // The window has to look just the same with the page taken away from behind the timer.
 async function expectThePageHidden(tab, where) {
   const setPage = visibility => tab.run(`
-    document.querySelector(".page").style.visibility = "${visibility}"
-    document.querySelector(".timer").style.visibility = "visible"
+    ${element(".page")}.style.visibility = "${visibility}"
+    ${element(".timer")}.style.visibility = "visible"
   `)
   const withPage = await tab.screenshot()
   await setPage("hidden")
@@ -33,8 +30,8 @@ async function expectThePageHidden(tab, where) {
 }
 
 async function theChosenStepCanBeRead(theme) {
-  const tab = await open("", theme)
-  const name = `document.querySelector(".tile[aria-pressed=true] b")`
+  const tab = await openInTheme("", theme)
+  const name = element(".tile[aria-pressed=true] b")
   assert.equal(await tab.run(`${name}.scrollIntoView({ block: "center" }); ${name}.textContent`), "2 places")
   const { luminance } = readPicture(await tab.screenshot())
   const box = await tab.run(`${name}.getBoundingClientRect().toJSON()`)
@@ -44,9 +41,9 @@ async function theChosenStepCanBeRead(theme) {
 }
 
 async function roundTwoHasOneCircleAndOneCall(theme) {
-  const tab = await runTheClass(await open("", theme))
+  const tab = await runTheClass(await openInTheme("", theme))
   await tab.run("ms += 186_000")
-  await tab.expectSoon(texts(".board :is(h2, .countdown, .loud)"), ["Round 2 of 10", "2:54", "F2, F6 and F9 sit out."])
+  await tab.expectSoon(board, ["Round 2 of 10", "2:54", "F2, F6 and F9 sit out.", "Pause"])
   await tab.expectSoon(texts(".room .token:is([style*='rotate(0deg)'], [style*='rotate(360deg)'])"), ["L1", "F10"])
   for (const pane of panes) {
     await click(tab, pane)
@@ -59,9 +56,9 @@ async function roundTwoHasOneCircleAndOneCall(theme) {
 // A phone that's narrower than the page lets it slide about behind the timer.
 async function theTimerHidesThePageOnAnyScreen(theme, colors) {
   for (const [width, height, isPhone] of [[960, 940, false], [320, 568, true], [568, 320, true]]) {
-    const tab = await open("", theme, colors)
+    const tab = await openInTheme("", theme, colors)
     await tab.resize(width, height, { isPhone })
-    await tab.run(`document.querySelector(".run").scrollIntoView()`)
+    await tab.run(`${element(".run")}.scrollIntoView()`)
     await runTheClass(tab)
     for (const pane of panes) {
       await click(tab, pane)
@@ -97,7 +94,7 @@ async function faintWords(tab) {
 async function faintMarks(tab, selectors) {
   const withAll = readPicture(await tab.screenshot()), faint = []
   for (const selector of selectors) {
-    const mark = `document.querySelector("${selector}")`
+    const mark = element(selector)
     const box = await tab.run(`${mark}.style.visibility = "hidden"; ${mark}.getBoundingClientRect().toJSON()`)
     const without = readPicture(await tab.screenshot())
     await tab.run(`${mark}.style.visibility = ""`)
@@ -116,16 +113,16 @@ async function allThatShowsCanBeRead(theme) {
 
   // The chosen step is complete, then one that strings waits together, and then a trap.
   for (const query of ["", "?step=4", "?followers=12&step=3"]) {
-    const tab = await open(query, theme)
+    const tab = await openInTheme(query, theme)
     await tab.resize(1280, 2600)
     await look(tab, [".floor .paths", ".spot.waiting rect", ".spot.waiting g", "[aria-pressed=true] svg"])
-    await tab.run(`document.querySelector("[data-dancer=F1]").dispatchEvent(new MouseEvent("click", { bubbles: true }))`)
-    await tab.run(`document.querySelector("[aria-label='Next round']").click()`)
+    await tab.run(`${element("[data-dancer=F1]")}.dispatchEvent(new MouseEvent("click", { bubbles: true }))`)
+    await click(tab, "Next round")
     await look(tab, [".trail"])
     await tab.close()
   }
 
-  const tab = await runTheClass(await open("?minutes=6", theme))
+  const tab = await runTheClass(await openInTheme("?minutes=6", theme))
   await look(tab, [".room .paths", ".room .spot.waiting g", "progress"])
   for (const label of ["Arrive or leave", "A leader arrives", "Skip ahead a round", "So far", "Close the timer"]) {
     await click(tab, label)
@@ -138,7 +135,7 @@ async function allThatShowsCanBeRead(theme) {
 
 // Those who sit down or get up change color on the way round.
 async function everyTagHasItsColorByTheEndOfAGlide() {
-  const tab = await runTheClass(await open("", "light"))
+  const tab = await runTheClass(await openInTheme("", "light"))
   await tab.emulate({ "forced-colors": "active", "prefers-reduced-motion": "no-preference" })
   const colors = `[...document.querySelectorAll(".room .token > *")].map(it => getComputedStyle(it).fill)`
   const onArrival = await tab.run(`new Promise(done => {

@@ -1,49 +1,37 @@
 #!/usr/bin/env node
 // This presses "Pause" around a round's end on the built site, before the page has looked at the
-// clock, and counts the bell's tones. Two call a change, and four end the class.
+// clock, and counts the bell's tones.
 import assert from "node:assert/strict"
-import { setTimeout as sleep } from "node:timers/promises"
+import { expectToHear, listenToTheBell, startClassWithSound } from "./support/bell.mjs"
 import { stop } from "./support/chromium.mjs"
-import { button, click, handSetClock, listenToTheBell, startClass } from "./support/timer.mjs"
+import { click, clicking } from "./support/page.mjs"
+import { board } from "./support/timer.mjs"
 
-const board = `[...document.querySelectorAll(".board :is(h2, .countdown, .primary)")].map(it => it.textContent)`
+// The salsa class's calls, in the rounds that are reached here.
+const change = "Change partners!"
+const sitOut = { 1: "F4, F8 and F11 sit out.", 2: "F2, F6 and F9 sit out.", 10: "F1, F4 and F8 sit out." }
 
-const keepTheSound = `
-  window.AudioContext = class extends AudioContext {
-    constructor() { window.sound = super() }
-  }
-`
+const startSalsa = () => startClassWithSound("", listenToTheBell)
+const pauseAfter = (tab, ms) => tab.run(`ms += ${ms}; ${clicking("Pause")}`)
 
-// The sound needs a moment to start.
-async function startSalsa() {
-  const tab = await startClass("", handSetClock + listenToTheBell + keepTheSound)
-  await tab.expectSoon("sound.state", "running")
-  return tab
-}
-
-const pauseAfter = (tab, ms) => tab.run(`ms += ${ms}; ${button("Pause")}.click()`)
-
-// Any other bell would have rung by the timer's next look at the clock.
 async function expectBoard(tab, shown, tones) {
   await tab.expectSoon(board, shown)
-  await tab.expectSoon("tones.length", tones)
-  await sleep(600)
-  assert.equal(await tab.run("tones.length"), tones)
+  await expectToHear(tab, "tones.length", tones)
 }
 
 async function ringsAtALatePause({ hasBell }) {
   const tab = await startSalsa()
-  if (!hasBell) await tab.run(`document.querySelector(".board [role=switch]").click()`)
+  if (!hasBell) await click(tab, "Ring at each change")
   await pauseAfter(tab, 180_050)
-  await expectBoard(tab, ["Round 2 of 10", "3:00", "Resume"], hasBell ? 2 : 0)
+  await expectBoard(tab, ["Round 2 of 10", "3:00", sitOut[2], "Resume"], hasBell ? 2 : 0)
   await click(tab, "Resume")
-  await expectBoard(tab, ["Round 2 of 10", "3:00", "Pause"], hasBell ? 2 : 0)
+  await expectBoard(tab, ["Round 2 of 10", "3:00", change, "Pause"], hasBell ? 2 : 0)
 
   // The rounds between are slept through.
   await tab.run("ms += 9 * 180_000 - 1050")
-  await tab.expectSoon(board, ["Round 10 of 10", "0:01", "Pause"])
+  await tab.expectSoon(board, ["Round 10 of 10", "0:01", sitOut[10], "Pause"])
   await pauseAfter(tab, 1050)
-  await expectBoard(tab, ["Round 10 of 10", "0:00", "Start over"], hasBell ? 6 : 0)
+  await expectBoard(tab, ["Round 10 of 10", "0:00", "That's the last dance!", "Start over"], hasBell ? 6 : 0)
   assert.equal(await tab.run(`document.querySelectorAll("dialog[open]").length`), 1)
   await tab.close()
 }
@@ -52,10 +40,10 @@ async function keepsTheBellThroughAnEarlyPause() {
   const tab = await startSalsa()
   await pauseAfter(tab, 179_950)
   await tab.run("ms += 1000")
-  await expectBoard(tab, ["Round 1 of 10", "0:01", "Resume"], 0)
+  await expectBoard(tab, ["Round 1 of 10", "0:01", sitOut[1], "Resume"], 0)
   await click(tab, "Resume")
   await tab.run("ms += 100")
-  await expectBoard(tab, ["Round 2 of 10", "3:00", "Pause"], 2)
+  await expectBoard(tab, ["Round 2 of 10", "3:00", change, "Pause"], 2)
   await tab.close()
 }
 
@@ -63,7 +51,7 @@ async function ringsNoBellThatWasSleptThrough() {
   const tab = await startSalsa()
   await pauseAfter(tab, 190_000)
   await click(tab, "Resume")
-  await expectBoard(tab, ["Round 2 of 10", "2:50", "Pause"], 0)
+  await expectBoard(tab, ["Round 2 of 10", "2:50", sitOut[2], "Pause"], 0)
   await tab.close()
 }
 

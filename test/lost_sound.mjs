@@ -3,17 +3,18 @@
 // Chromium, and listens to what comes out.
 import assert from "node:assert/strict"
 import { setTimeout as sleep } from "node:timers/promises"
+import { expectToHear, startClassWithSound } from "./support/bell.mjs"
 import { stop } from "./support/chromium.mjs"
-import { handSetClock, startClass } from "./support/timer.mjs"
+import { click } from "./support/page.mjs"
+import { round } from "./support/timer.mjs"
 
-// A prelude that keeps the page's sound in `sound`, and counts in `bells` how often it breaks a
-// silence. For a moment after a suspension, the analyser still holds what was played before it.
+// A prelude that counts in `bells` how often the page's sound breaks a silence. For a moment after a
+// suspension, the analyser still holds what was played before it.
 const listenToTheSpeaker = `
   window.bells = 0
   window.AudioContext = class extends AudioContext {
     constructor() {
       super()
-      window.sound = this
       const ear = new AnalyserNode(this, { fftSize: 512 }), samples = new Float32Array(512)
       ear.connect(this.destination)
       Object.defineProperty(this, "destination", { value: ear })
@@ -29,41 +30,30 @@ const listenToTheSpeaker = `
   }
 `
 
-async function startTwelveRounds() {
-  const tab = await startClass("?minutes=2&seconds=10", handSetClock + listenToTheSpeaker)
-  await tab.expectSoon("sound.state", "running")
-  return tab
-}
+const startTwelveRounds = () => startClassWithSound("?minutes=2&seconds=10", listenToTheSpeaker)
 
 async function suspend(tab) {
   await tab.run("sound.suspend()")
   await tab.expectSoon("sound.state", "suspended")
 }
 
-async function press(tab, label) {
-  await tab.expectSoon(`document.querySelector(".buttons .primary").textContent`, label)
-  await tab.run(`document.querySelector(".buttons .primary").click()`)
-}
-
-async function goOn(tab, seconds, round) {
+async function goOn(tab, seconds, number) {
   await tab.run(`ms += ${seconds * 1000}`)
-  await tab.expectSoon(`document.querySelector(".board h2").textContent`, `Round ${round} of 12`)
+  await tab.expectSoon(round, `Round ${number} of 12`)
 }
 
-// Any other bell would have begun within a second.
+// A suspended sound would be silent whatever the page did, so it has to be back first.
 async function expectBells(tab, count) {
   await tab.expectSoon("sound.state", "running")
-  await tab.expectSoon("bells", count)
-  await sleep(1000)
-  assert.equal(await tab.run("bells"), count)
+  await expectToHear(tab, "bells", count)
 }
 
 async function ringsAgainAfterPauseAndResume() {
   const tab = await startTwelveRounds()
   await suspend(tab)
   await goOn(tab, 10, 2)
-  await press(tab, "Pause")
-  await press(tab, "Resume")
+  await click(tab, "Pause")
+  await click(tab, "Resume")
   await expectBells(tab, 0)
   await goOn(tab, 10, 3)
   await expectBells(tab, 1)
@@ -95,8 +85,8 @@ const waysToMissABell = {
     await suspend(tab)
     await sleep(200)
     await tab.run("bells = 0")
-    await press(tab, "Pause")
-    await press(tab, "Resume")
+    await click(tab, "Pause")
+    await click(tab, "Resume")
   },
   async "asleep until late in the round"(tab) {
     await goOn(tab, 17, 2)

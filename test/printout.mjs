@@ -2,25 +2,18 @@
 // A page test has the print styles but no sheets of paper, so this prints the built site to PDF in
 // Chromium, and reads that back.
 import assert from "node:assert/strict"
-import { openTab, stop } from "./support/chromium.mjs"
-import { readPages } from "./support/pdf.mjs"
-
-const [a4, a5, sidewaysLetter] = [[8.27, 11.69], [5.83, 8.27], [11, 8.5]]
+import { stop } from "./support/chromium.mjs"
+import { click, openClass } from "./support/page.mjs"
+import { a4, a5, readSheets, sidewaysLetter } from "./support/pdf.mjs"
 
 // In points.
 const smallestType = 6
 
-async function openClass(query) {
-  const tab = await openTab("/", query)
-  await tab.expectSoon(`document.querySelector("#cards tbody .partner") !== null`, true)
-  return tab
-}
-
 async function printedText(query) {
   const tab = await openClass(query)
-  const pages = readPages(await tab.print(a4))
+  const sheets = readSheets(await tab.print(a4))
   await tab.close()
-  return pages.flat().map(word => word.text).join(" ")
+  return sheets.flatMap(sheet => sheet.words).map(word => word.text).join(" ")
 }
 
 async function printsEveryRoundOfALongPractice() {
@@ -59,14 +52,10 @@ function isReadable(word, words, [width, height]) {
 // Every row has to be whole on one sheet, in the screen's order, and readable.
 async function printsAllThatTheScreenLists(query, paper, buttons = []) {
   const tab = await openClass(query)
-  for (const label of buttons) {
-    const all = `[...document.querySelectorAll("#cards button")]`
-    assert.ok(await tab.run(`${all}.find(it => it.textContent.startsWith("${label}")).click(), true`))
-  }
-
+  for (const label of buttons) await click(tab, label)
   const rows = (await tab.run(rowsOnScreen)).map(withoutSpaces)
-  const sheets = readPages(await tab.print(paper))
-    .map(words => words.filter(word => isReadable(word, words, paper)).map(word => word.text))
+  const sheets = readSheets(await tab.print(paper))
+    .map(({ words }) => words.filter(word => isReadable(word, words, paper)).map(word => word.text))
     .map(withoutSpaces)
   await tab.close()
 
@@ -91,8 +80,8 @@ const extremeClasses = [
 try {
   for (const paper of [a4, a5, sidewaysLetter]) {
     await printsAllThatTheScreenLists("", paper)
-    await printsAllThatTheScreenLists("?leaders=23&followers=37", paper, ["Full cycle", "Waits"])
-    await printsAllThatTheScreenLists("?leaders=17&followers=19&seconds=45", paper, ["Leaders"])
+    await printsAllThatTheScreenLists("?leaders=23&followers=37", paper, ["Full cycle, 37 rounds", "Waits"])
+    await printsAllThatTheScreenLists("?leaders=17&followers=19&seconds=45", paper, ["Leaders (17)"])
     for (const query of extremeClasses) await printsAllThatTheScreenLists(query, paper)
   }
 

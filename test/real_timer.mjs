@@ -1,11 +1,10 @@
 #!/usr/bin/env node
 // A page test's clock never jumps and its timers are never late, so this runs the built site's
 // timer in real time in Chromium.
+import { expectTonesOnTime, listenToTheBell } from "./support/bell.mjs"
 import { stop } from "./support/chromium.mjs"
-import { expectTones, handSetClock, listenToTheBell, startClass } from "./support/timer.mjs"
-
-const round = `document.querySelector(".board h2").textContent`
-const countdown = `document.querySelector(".countdown").textContent`
+import { clicking } from "./support/page.mjs"
+import { countdown, handSetClock, round, startClass } from "./support/timer.mjs"
 
 async function keepsItsPlaceWhenTheClockIsSetBack() {
   const tab = await startClass("?minutes=30&seconds=180", handSetClock)
@@ -29,15 +28,14 @@ const stopHiddenTimers = `
 // In sight, the page's timers and the sound both keep time, and still each bell rings just once.
 async function ringsEachBellOnTime({ isHidden }) {
   const tab = await startClass("?minutes=1&seconds=10", listenToTheBell + stopHiddenTimers)
-  const skip = `document.querySelector("[aria-label='Skip ahead a round']").click()`
   let start
   for (const next of [2, 3, 4, 5]) {
-    start = await tab.run(`${skip}; Date.now()`)
+    start = await tab.run(`${clicking("Skip ahead a round")}; Date.now()`)
     await tab.expectSoon(round, `Round ${next} of 6`)
   }
 
   if (isHidden) await tab.hide()
-  await expectTones(tab, start, [10, 10, 20, 20, 20, 20])
+  await expectTonesOnTime(tab, start, [10, 10, 20, 20, 20, 20])
   await tab.close()
 }
 

@@ -1,20 +1,10 @@
 #!/usr/bin/env node
 // This prints the built site to PDF in Chromium while its timer is open, and reads that back.
 import assert from "node:assert/strict"
-import { openTab, stop } from "./support/chromium.mjs"
-import { readSheets } from "./support/pdf.mjs"
-import { click, handSetClock, runTheClass } from "./support/timer.mjs"
-
-const [a4, a5, sidewaysLetter] = [[8.27, 11.69], [5.83, 8.27], [11, 8.5]]
-const panes = ["Circle", "Arrive or leave", "So far"]
-const texts = selector => `[...document.querySelectorAll("${selector}")].map(it => it.textContent)`
-const board = texts(".timer:modal .board :is(h2, .countdown, .loud, .primary)")
-
-async function openClass(query) {
-  const tab = await openTab("/", query, handSetClock)
-  await tab.expectSoon(`document.querySelector("#cards tbody .partner") !== null`, true)
-  return tab
-}
+import { stop } from "./support/chromium.mjs"
+import { click, element, openClass, texts } from "./support/page.mjs"
+import { a4, a5, readSheets, sidewaysLetter } from "./support/pdf.mjs"
+import { board, handSetClock, panes, runTheClass } from "./support/timer.mjs"
 
 const textOf = sheets => sheets.map(sheet => sheet.words.map(word => word.text).join(" "))
 
@@ -26,7 +16,7 @@ async function expectPrintout(tab, paper, expected, when) {
 }
 
 async function printsThePlanFromEachTab() {
-  const tab = await openClass("")
+  const tab = await openClass("", handSetClock)
   const plan = readSheets(await tab.print(a4)), text = textOf(plan).join(" ")
   assert.ok(plan.every(sheet => sheet.words.length > 0) && !text.includes("L9"))
   assert.match(text, /R1 L1 R2 L3 R3 L4 R4 L6 R5 L7 R6 wait R7 L2 R8 wait R9 L5 R10 wait F2 /)
@@ -63,11 +53,12 @@ const presses = [
 ]
 
 async function printsTheSameWhateverTheTimerShows(query, paper, [width, height], media) {
-  const tab = await openClass(`?minutes=9&${query}`)
+  const tab = await openClass(`?minutes=9&${query}`, handSetClock)
   await tab.resize(width, height)
   await tab.emulate({ ...media, "prefers-reduced-motion": "reduce" })
   const plan = readSheets(await tab.print(paper))
-  await tab.run(`document.querySelector(".run").scrollIntoView(); document.querySelector(".run").click()`)
+  await tab.run(`${element(".run")}.scrollIntoView()`)
+  await click(tab, "Run the class")
   await expectPrintout(tab, paper, plan, `before the start, at ?${query}`)
   for (const label of presses) {
     await click(tab, label)

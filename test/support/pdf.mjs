@@ -1,12 +1,14 @@
 // Reads the text back from a PDF that Chromium printed. It knows only what Chromium writes.
 import { inflateSync } from "node:zlib"
 
-// Gives each page's words in the order that they're drawn, as { text, x, y, size }. Those are in
-// points from the top left corner, and say where the word starts and how large its type is.
-export const readPages = bytes => readSheets(bytes).map(sheet => sheet.words)
+// Sizes of paper, in inches.
+export const [a4, a5, sidewaysLetter] = [[8.27, 11.69], [5.83, 8.27], [11, 8.5]]
 
-// Gives each page's `words`, and its `drawing`, which also has any shapes that cover them. The tags
-// for a screen reader are left out, since they put nothing on paper.
+// Gives each sheet's `words` in the order that they're drawn, as { text, x, y, size }. Those are in
+// points from the top left corner, and say where the word starts and how large its type is.
+//
+// A sheet's `drawing` also has any shapes that cover its words. The tags for a screen reader are
+// left out, since they put nothing on paper.
 export function readSheets(bytes) {
   const file = bytes.toString("latin1")
   const objects = new Map([...file.matchAll(/^(\d+) 0 obj\n(.*?)\nendobj$/gms)].map(it => [it[1], it[2]]))
