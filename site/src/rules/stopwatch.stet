@@ -103,13 +103,14 @@ pub proof fn rings_once(timing: Timing, round: Int, first_ms: Size, extra_ms: Si
 
 pub type Phase = ready | running | paused | finished
 
-pub fn Stopwatch.phase(self, timing: Timing) -> Phase {
+// A watch that's paused and put back to round 1 looks unstarted, but a class with entries isn't.
+pub fn Stopwatch.phase(self, timing: Timing, has_had_entries: Bool) -> Phase {
   // The timer closes without asking when it's ready or finished, so neither may hide a class.
-  claim (result == :ready) == (@elapsed_ms == 0 and not @is_running)
+  claim (result == :ready) == (@elapsed_ms == 0 and not @is_running and not has_had_entries)
   claim (result == :finished) == (@elapsed_ms >= timing.rounds() * timing.round_seconds() * 1000)
   claim if result is :running | :paused { (result == :running) == @is_running }
 
   if progress(timing, @elapsed_ms).is_finished() { return :finished }
   if @is_running { return :running }
-  if @elapsed_ms == 0 { :ready } else { :paused }
+  if @elapsed_ms == 0 and not has_had_entries { :ready } else { :paused }
 }

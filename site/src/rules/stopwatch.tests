@@ -35,3 +35,11 @@ test "a bell is due once, from a round's end until five seconds later" {
   // The last round ends at 50 seconds, and there's no third.
   expect is_bell_due(timing, 0, 50_000) and not is_bell_due(timing, 0, each(55_000, 75_000))
 }
+
+test "a paused class that's put back to round 1 is still under way only if it has had entries" {
+  var watch = Stopwatch()
+  watch.toggle(1000)
+  watch.toggle(4000)
+  watch.set(0, 5000)
+  expect watch.phase(two_rounds, false) == :ready and watch.phase(two_rounds, true) == :paused
+}

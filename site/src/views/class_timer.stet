@@ -42,13 +42,7 @@ pub view ClassTimer(plan: Plan, on.close) {
   live at = progress(plan.timing, @watch.elapsed_ms)
   live round = @at.round
   live lineup = @attendance.lineups[@round]
-
-  // A watch that's paused and put back to round 1 looks unstarted, but a class with entries isn't.
-  live phase: Phase = match @watch.phase(plan.timing) {
-    :ready if @has_had_entries => :paused
-    other => other
-  }
-
+  live phase = @watch.phase(plan.timing, @has_had_entries)
   live is_under_way = @phase is :running | :paused
   live seconds_in = plan.timing.round_seconds() - @at.seconds_left
   live has_gone_on = @at.round > 0 and @gone_back_to != @at.round
