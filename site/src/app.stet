@@ -3,7 +3,7 @@ import site
 import widgets/dialog
 import ./rules/link { link_to, setup_at }
 import ./rules/plan { Setup }
-import ./views/class_timer { ClassTimer }
+import ./views/class_state { running_class }
 import ./views/device { BrowserDevice, Device }
 import ./views/results { Results }
 import ./views/setup_form { SetupForm }
@@ -13,8 +13,9 @@ const config = site.Config { base: "./" }
 
 with Device = BrowserDevice {}
 
-// Whatever is pressed, a class isn't started over until the teacher has said yes.
-claim before ClassTimer.start_over() { dialog.confirm returned true }
+// Whatever is pressed, a class isn't started over until the teacher has said yes. The claim is here
+// since only in the main file does it cover the whole page, including any control that's added later.
+claim before running_class.start_over() { dialog.confirm returned true }
 
 view Page() {
   live setup = setup_at(router.url)

@@ -1,7 +1,7 @@
 // When the bell rings, and when the timer asks for its sound.
 import random
 import test_tabs { css, wait }
-import ./device { Device, QuietDevice, bells_rung }
+import ./device { QuietDevice, bells_rung }
 import ./teaching {
   called, enter, go_back, open_timer, pick, reasons, round_shown, skip_ahead, start_class,
   three_short_rounds, time_shown,
