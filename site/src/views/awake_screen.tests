@@ -1,6 +1,5 @@
-// When the screen is kept on.
 import test_tabs { wait }
-import ./device { Device, QuietDevice, is_kept_awake }
+import ./device { QuietDevice, is_kept_awake }
 import ./teaching { open_timer, start_class, three_short_rounds }
 
 with test_tabs

@@ -39,7 +39,7 @@
 
 .pane :global(h3) { align-self: center }
 
-.leave { position: absolute; top: 0.75rem; right: 0.75rem }
+.close-timer { position: absolute; top: 0.75rem; right: 0.75rem }
 
 .board {
   container-type: inline-size;

@@ -1,129 +1,37 @@
 // The plan put to work: a countdown that's large enough to read across the room.
 import icons { Icon }
-import router
 import widgets/dialog
 import widgets/tabs
 import /site/src/rules/plan { Plan }
 import /site/src/rules/stopwatch { Phase }
 import /site/src/rules/timing { clock }
+import ./awake_screen { awake_screen }
 import ./bell { read_clock_and_ring }
 import ./call { Call }
 import ./class_state { Pane, running_class }
-import ./device { Device }
 import ./entries { Entries }
 import ./floor { Floor }
+import ./questions { timer_questions }
 import ./so_far { SoFar }
-
-// Lets the screen sleep again when it's dropped, however the timer stops.
-unique type ScreenHold {} cleanup Device.keep_awake(false)
+import ./ticker { ticker }
 
 pub view ClassTimer(plan: Plan, on.close) {
   live class = running_class(plan)
+  live _ticker = ticker(@class)
+  live _screen = awake_screen(@class)
+  live questions = timer_questions(@class, on.close: on.close())
   live lineup = @class.attendance.lineups[@class.round]
 
   // No other reading of the clock can swallow a bell, in this view or in anything that it starts.
   claim never uses Clock.now except [read_clock_and_ring]
 
-  task tick {
-    run while @class.phase == :running
-
-    loop {
-      await sleep(200ms)
-      @class.handle(:tick)
-    }
-  }
-
-  // In a hidden tab, a sleep may last a minute, and the bell can't wait that long.
-  task tick_with_the_sound {
-    run while @class.phase == :running
-
-    while await Device.next_beat() is :beat {
-      @class.handle(:tick)
-      if @class.phase == :finished { return }
-    }
-  }
-
-  // The browser lets the screen go whenever the tab is hidden, so it's asked again on each return.
-  task hold_the_screen {
-    run while @class.phase == :running
-
-    _hold = ScreenHold {}
-    loop {
-      Device.keep_awake(true)
-      await Window.wait_for(["visibilitychange"])
-    }
-  }
-
-  task get_the_sound_back {
-    run while @class.is_under_way
-
-    loop {
-      await Window.wait_for(["visibilitychange"])
-      if Window.is_visible() { @class.handle(:return_to_tab) }
-    }
-  }
-
-  task guard_the_class {
-    run while @class.is_under_way
-
-    await router.ask_before_leaving("The class timer will stop. Leave anyway?")
-  }
-
-  action ask_to_start_over() {
-    skip if running
-
-    is_sure = await dialog.confirm(
-      "Start the class over?",
-      detail: "This clears the dances so far, and any entries and picks.",
-      accept: "Start it over",
-      decline: "Not now",
-      is_destructive: true,
-    )
-    if is_sure { @class.start_over() }
-  }
-
-  action leave() {
-    skip if running
-
-    if @class.is_under_way {
-      Device.prepare_bell()
-      is_sure = await dialog.confirm("End the class?", accept: "End it", decline: "Keep going")
-      if not is_sure {
-        Device.prepare_bell()
-        return
-      }
-    }
-
-    await on.close()
-  }
-
-  // It runs until the key is let go. A held Escape repeats, and once it had declined to start over,
-  // it would go on to close the finished class.
-  action hold_escape() {
-    skip if running
-
-    await Window.wait_for(["keyup", "blur"])
-  }
-
-  // A browser limits how often a dialog may refuse Escape between clicks, so it never gets the key.
-  // Stopping an action takes its question away.
-  task take_escape {
-    loop {
-      await Window.wait_for_key("Escape")
-      if ask_to_start_over.running {
-        ask_to_start_over.stop()
-        hold_escape()
-      } else if leave.running {
-        leave.stop()
-      } else if not hold_escape.running {
-        leave()
-      }
-    }
-  }
-
-  <dialog.Dialog class="timer dark" aria-label="Class timer" on.close={leave()}>
+  <dialog.Dialog class="timer dark" aria-label="Class timer" on.close={@questions.ask_to_close()}>
     <div class="room" class.changing={@class.is_changing}>
-      <button class="ghost icon leave" aria-label="Close the timer" on.click={leave()}>
+      <button
+        class="ghost icon close-timer"
+        aria-label="Close the timer"
+        on.click={@questions.ask_to_close()}
+      >
         <Icon name={icons.x}/>
       </button>
       <tabs.Panel id="timer-panes" class="pane">
@@ -180,7 +88,7 @@ pub view ClassTimer(plan: Plan, on.close) {
           round={@class.round}
           on.toggle={@class.handle(:start_or_pause)}
           on.go={@class.handle(:go_to(value))}
-          on.start_over={ask_to_start_over()}
+          on.start_over={@questions.ask_to_start_over()}
         />
         <label>
           <input

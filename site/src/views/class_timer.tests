@@ -1,7 +1,7 @@
 // The countdown, the calls and the buttons that move the class along.
 import random
 import test_tabs { css, open_tab, wait }
-import ./device { QuietDevice }
+import ./device { Device, QuietDevice }
 import ./teaching { called, open_timer, round_shown, start_class, three_short_rounds, time_shown }
 
 with test_tabs
