@@ -10,7 +10,7 @@ import ./bell { read_clock_and_ring }
 import ./call { Call }
 import ./class_state { Pane, running_class }
 import ./entries { Entries }
-import ./floor { Floor }
+import ./floor { LineupFloor }
 import ./questions { timer_questions }
 import ./so_far { SoFar }
 import ./ticker { ticker }
@@ -36,14 +36,7 @@ pub view ClassTimer(plan: Plan, on.close) {
       </button>
       <tabs.Panel id="timer-panes" class="pane">
         match @class.pane {
-          // Each circle has a floor of its own, since nobody glides from one to another.
-          :circle => <Floor
-            key={@class.round - @lineup.turns}
-            rotation={@lineup.rotation()}
-            lineup={@lineup}
-            round={@class.round}
-            glides={@class.round > 0}
-          />
+          :circle => <LineupFloor lineup={@lineup} round={@class.round}/>
           :entries => <Entries
             attendance={@class.attendance}
             round={@class.round}

@@ -23,42 +23,75 @@ fn rings_for(circle: Circle) -> Rings {
 // A spotlight on one dancer also lights everyone they've danced with so far.
 type Light = even | spotlit | met | dimmed
 
-fn light_on(dancer: Dancer, spotlit_card: Card?) -> Light {
+fn light_on(seat: Dancer, spotlit_card: Card?) -> Light {
   card = spotlit_card else return :even
-  if card.dancer == dancer { return :spotlit }
-  if card.partners.has(dancer) { :met } else { :dimmed }
+  if card.dancer == seat { return :spotlit }
+  if card.partners.has(seat) { :met } else { :dimmed }
 }
 
-// A floor that glides swings its movers round to their new spots, in place of jumping there. In a
-// class that's being run, the `lineup` says who's in each seat, and how far its circle has turned.
-pub view Floor(
+// A round of the class as it's planned, in which everyone is their own seat. It can't be a Lineup,
+// since a plan may lack a role.
+pub view PlannedFloor(
   rotation: Rotation,
   round: Size,
   glides: Bool,
-  spotlit: Dancer? = none,
-  lineup: Lineup? = none,
-  on.pick: Dancer,
+  spotlit: Dancer?,
+  on.spotlight: Dancer,
+) {
+  <Floor
+    label={label_for(round)}
+    rotation={rotation}
+    turns={round}
+    dancer_in={seat => seat}
+    glides={glides}
+    spotlit_seat={spotlit}
+    on.click_seat={on.spotlight(value)}
+  />
+}
+
+// A round of a class that's being run. It has no spotlight, which would know only of this circle,
+// and not whom a dancer met in earlier ones.
+pub view LineupFloor(lineup: Lineup, round: Size) {
+  // Each circle has a floor of its own, since nobody glides from one to another.
+  <Floor
+    key={round - lineup.turns}
+    label={label_for(round)}
+    rotation={lineup.rotation()}
+    turns={lineup.turns}
+    dancer_in={seat => lineup.dancer_in(seat)}
+    glides={round > 0}
+  />
+}
+
+fn label_for(round: Size) -> Text { "The circle in round {round + 1}" }
+
+// One circle, after so many `turns`. All of it goes by seats, and `dancer_in` only gives their
+// tags. A floor that glides swings its movers round to their new spots, in place of jumping there.
+view Floor(
+  label: Str,
+  rotation: Rotation,
+  turns: Size,
+  dancer_in: fn(Dancer) -> Dancer,
+  glides: Bool,
+  spotlit_seat: Dancer? = none,
+  on.click_seat: Dancer,
 ) {
   live circle = rotation.circle
   live rings = rings_for(@circle)
-  live turns = lineup?.turns else round
-
-  live card = spotlit.map(dancer => card_of(rotation, dancer, round + 1))
-
-  fn dancer_in(seat: Dancer) -> Dancer { lineup?.dancer_in(seat) else seat }
+  live card = spotlit_seat.map(seat => card_of(rotation, seat, turns + 1))
 
   <svg
     class="floor"
     class.glides={glides}
-    class.has-spotlight={spotlit is not none}
+    class.has-spotlight={spotlit_seat is not none}
     viewBox="-320 -320 640 640"
     role="img"
-    aria-label="The circle in round {round + 1}"
+    aria-label={label}
   >
     <circle class="boards" r={@rings.paths}/>
     <Paths rotation={rotation} radius={@rings.paths}/>
-    if spotlit is some(dancer) and dancer.role == @circle.movers() {
-      <polyline class="trail" points={route(rotation, dancer.index, round, @rings.paths)}/>
+    if spotlit_seat is some(seat) and seat.role == @circle.movers() {
+      <polyline class="trail" points={route(rotation, seat.index, turns, @rings.paths)}/>
     }
     for spot in 0..@circle.size() {
       <Marking rotation={rotation} spot={spot} rings={@rings}/>
@@ -66,23 +99,23 @@ pub view Floor(
     for host in @circle.dancers(@circle.hosts()) key host {
       <Token
         dancer={dancer_in(host)}
-        angle={degrees(rotation.spot_of(host, @turns), @circle.size())}
+        angle={degrees(rotation.spot_of(host, turns), @circle.size())}
         distance={@rings.hosts}
         radius={@rings.dancer}
         light={light_on(host, @card)}
-        on.click={on.pick(host)}
+        on.click={on.click_seat(host)}
       />
     }
     // A mover's angle goes on growing from lap to lap, so that a glide is always clockwise.
     for mover in @circle.dancers(@circle.movers()) key mover {
       <Token
         dancer={dancer_in(mover)}
-        angle={degrees(rotation.places_round(mover, @turns), @circle.size())}
+        angle={degrees(rotation.places_round(mover, turns), @circle.size())}
         distance={@rings.movers}
         radius={@rings.dancer}
         light={light_on(mover, @card)}
-        class.waiting={rotation.partner_of(mover, @turns) is none}
-        on.click={on.pick(mover)}
+        class.waiting={rotation.partner_of(mover, turns) is none}
+        on.click={on.click_seat(mover)}
       />
     }
   </svg>

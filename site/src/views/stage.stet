@@ -4,7 +4,7 @@ import /site/src/rules/cycle { cycle_length }
 import /site/src/rules/dancers { Dancer }
 import /site/src/rules/plan { Plan }
 import /site/src/rules/timing { clock }
-import ./floor { Floor }
+import ./floor { PlannedFloor }
 import ./spotlight { DancerPicker, story_so_far }
 import ./words { instruction, who_sits_out }
 
@@ -74,12 +74,12 @@ pub view Stage(plan: Plan) {
       </hgroup>
       <p class="instruction"><Icon name={icons.rotate_cw}/>{instruction(plan.rotation)}</p>
     </header>
-    <Floor
+    <PlannedFloor
       rotation={plan.rotation}
       round={@round}
       glides={@glides}
       spotlit={@spotlit}
-      on.pick={@picked = if @spotlit == value { none } else { value }}
+      on.spotlight={@picked = if @spotlit == value { none } else { value }}
     />
     <div class="commentary">
       <p class="caption" role="status">
