@@ -14,9 +14,11 @@ import ./rotation { Rotation, Step }
 import ./tally { Tally, partners_in, tally_of }
 import ./timing { RoundCount, max_rounds }
 
-pub type Request = arrive(Role) | leave(Dancer) | come_back(Dancer) | take_back(Dancer) | pick(Step)
+// What the teacher enters about one dancer.
+pub type Request = arrive(Role) | leave(Dancer) | come_back(Dancer) | take_back(Dancer)
 
-// A request is `out_of_date` if a change came between its being offered and its being made.
+// Why a request or a pick is refused. A request is `out_of_date` if a change came between its being
+// offered and its being made.
 pub type Refusal =
   | last_round
   | due_later(round: Size)
@@ -202,6 +204,19 @@ pub fn Attendance.obstacle(self, round: Size) -> Refusal? {
   none
 }
 
+// Whatever is asked for in a round, it leaves alone that round and the earlier ones, the number of
+// rounds, the planned step, and the pick of any circle but the one that's due.
+spec fn Attendance.keeps_the_rest(self, before: Attendance, round: Size) -> Bool {
+  @lineups.size == before.lineups.size
+    and @planned_step == before.planned_step
+    and every earlier in 0..min(round + 1, @lineups.size) {
+      @lineups[earlier] == before.lineups[earlier]
+    }
+    and every other: Int {
+      other == round + 1 or @picks.get(other) == before.picks.get(other)
+    }
+}
+
 spec fn Attendance.is_about(self, request: Request, round: Size, dancer: Dancer) -> Bool {
   (is_here, will_be_here) = (@is_in(dancer, round), @is_in(dancer, round + 1))
   match request {
@@ -210,7 +225,6 @@ spec fn Attendance.is_about(self, request: Request, round: Size, dancer: Dancer)
     :come_back(who) =>
       who == dancer and @is_used(dancer, round) and not is_here and not will_be_here
     :take_back(who) => who == dancer and is_here != will_be_here
-    :pick(_) => false
   }
 }
 
@@ -220,32 +234,22 @@ spec fn Attendance.is_lowest_unused(self, dancer: Dancer, round: Int) -> Bool {
     and every index in 0..dancer.index { @is_used(Dancer { ..dancer, index }, round) }
 }
 
-// A pick mustn't trap anyone, and an entry mustn't take a role's only dancer out of the next round.
+// A request has to be about someone, and mustn't take a role's only dancer out of the next round.
 spec fn Attendance.allows(self, request: Request, round: Size) -> Bool {
-  if @obstacle(round) is not none { return false }
-  if request is :pick(step) {
-    return @is_new_circle(round + 1)
-      and is_complete(Rotation { circle: @lineups[round + 1].roster.circle(), step })
-  }
-
-  any dancer: Dancer {
+  @obstacle(round) is none and any dancer: Dancer {
     @is_about(request, round, dancer)
       and @lineups[round + 1].roster.indexes(dancer.role) != [dancer.index]
   }
 }
 
-// Makes an entry in the current round, takes one back or picks the step of the circle that's due.
+// Makes an entry in the current round, or takes one back.
 pub fn Attendance.enter(edit self, round: Size, request: Request) {
   claim never panics
-  claim @lineups.size == old @lineups.size and @planned_step == old @planned_step
-  claim every earlier in 0..min(round + 1, @lineups.size) {
-    @lineups[earlier] == (old @lineups)[earlier]
-  }
-
-  claim if fails { identical(self, old self) }
   claim succeeds == (old self).allows(request, round)
+  claim if fails { identical(self, old self) }
+  claim @keeps_the_rest(old self, round)
 
-  // From the next round on, just that one dancer has joined or left, or nobody for a pick.
+  // From the next round on, just that one dancer has joined or left.
   claim if succeeds {
     every later in round + 1..@lineups.size {
       every dancer: Dancer {
@@ -255,32 +259,44 @@ pub fn Attendance.enter(edit self, round: Size, request: Request) {
     }
   }
 
-  // A pick is the step from the next round on. It's kept until the last entry for that change goes,
-  // and no other circle's pick is touched.
-  claim if succeeds and request is :pick(step) {
-    @picks.get(round + 1) == step
-      and every later in round + 1..@lineups.size { @lineups[later].step == step }
-  }
-
-  claim if request is not :pick(_) {
-    @picks.get(round + 1)
-      == if @is_new_circle(round + 1) { (old @picks).get(round + 1) } else { none }
-  }
-
-  claim every other: Int {
-    other == round + 1 or @picks.get(other) == (old @picks).get(other)
-  }
+  // A pick is kept until the last entry for its change goes.
+  claim @picks.get(round + 1)
+    == if @is_new_circle(round + 1) { (old @picks).get(round + 1) } else { none }
 
   if @obstacle(round) is some(refusal) { fail refusal }
-  if request is :pick(step) { return @pick(step, round) }
   dancer = @subject_of(request, round)
   roster = @lineups[round + 1].roster.toggled(dancer) else fail Refusal.role_empty(dancer.role)
   @go_on_with(roster, @picks.get(round + 1), round)
 }
 
-fn Attendance.pick(edit self, step: Step, round: Size) {
-  proved require @obstacle(round) is none
+// A pick needs a circle that's due, and mustn't trap anyone in it.
+spec fn Attendance.allows_pick(self, step: Step, round: Size) -> Bool {
+  @obstacle(round) is none
+    and @is_new_circle(round + 1)
+    and is_complete(Rotation { circle: @lineups[round + 1].roster.circle(), step })
+}
 
+// Picks the step of the circle that's due after the current round.
+pub fn Attendance.pick(edit self, round: Size, step: Step) {
+  claim never panics
+  claim succeeds == (old self).allows_pick(step, round)
+  claim if fails { identical(self, old self) }
+  claim @keeps_the_rest(old self, round)
+
+  // It's the step from the next round on.
+  claim if succeeds {
+    @picks.get(round + 1) == step
+      and every later in round + 1..@lineups.size { @lineups[later].step == step }
+  }
+
+  // It puts nobody in or out.
+  claim if succeeds {
+    every later in round + 1..@lineups.size {
+      every dancer: Dancer { @is_in(dancer, later) == (old self).is_in(dancer, round + 1) }
+    }
+  }
+
+  if @obstacle(round) is some(refusal) { fail refusal }
   if not @is_new_circle(round + 1) { fail Refusal.no_new_circle }
   roster = @lineups[round + 1].roster
   if not is_complete(Rotation { circle: roster.circle(), step }) { fail Refusal.trap(step) }

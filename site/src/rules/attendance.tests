@@ -40,20 +40,20 @@ test "the number of someone who has left isn't given to a newcomer, even at the 
 
 test "a step that would trap people is refused, and so is one for no new circle" {
   var class = Attendance(class_of(8, 11, 2, 10))
-  expect class.enter(2, :pick(3)) fails Refusal.no_new_circle
+  expect class.pick(2, 3) fails Refusal.no_new_circle
   class.enter(2, :arrive(:follower))
   before = copy class
   step: Step = each(2, 3, 12, 60)
-  expect class.enter(2, :pick(step)) fails Refusal.trap(step)
-  expect class.enter(1, :pick(5)) fails Refusal.due_later(3)
-  expect class.enter(3, :pick(5)) fails Refusal.no_new_circle
+  expect class.pick(2, step) fails Refusal.trap(step)
+  expect class.pick(1, 5) fails Refusal.due_later(3)
+  expect class.pick(3, 5) fails Refusal.no_new_circle
   expect class == before
 }
 
 test "a pick that another entry makes a trap gives way, until it's complete again" {
   var class = Attendance(class_of(8, 11, 2, 10))
   class.enter(2, :arrive(:leader))
-  class.enter(2, :pick(8))
+  class.pick(2, 8)
   picked = copy class
   class.enter(2, :arrive(:follower))
   expect class.lineups[3].step == 7
@@ -65,7 +65,7 @@ test "a pick stays even if it was the step that the plan gave" {
   var class = Attendance(class_of(8, 11, 2, 10))
   class.enter(2, :arrive(:follower))
   expect class.lineups[3].step == 1
-  class.enter(2, :pick(1))
+  class.pick(2, 1)
   class.enter(2, :arrive(:follower))
   expect class.lineups[3].step == 1
 }
@@ -73,11 +73,11 @@ test "a pick stays even if it was the step that the plan gave" {
 test "a picked circle goes on as it was, once the only entry for the next is taken back" {
   var class = Attendance(class_of(8, 11, 2, 10))
   class.enter(2, :arrive(:leader))
-  class.enter(2, :pick(3))
+  class.pick(2, 3)
   picked = copy class
   class.enter(3, :leave(leader(0)))
   expect class.lineups[4].step == 2
-  class.enter(3, :pick(5))
+  class.pick(3, 5)
   class.enter(3, :take_back(leader(0)))
   expect class == picked and class.lineups[4].step == 3
 }
@@ -114,10 +114,14 @@ fn Model.knows(self, dancer: Dancer, round: Int) -> Bool {
   @plan.rotation.circle.has(dancer) or @entries.any(it => it.dancer == dancer and it.round <= round)
 }
 
+fn Model.can_change(self, round: Int) -> Bool {
+  round != @plan.timing.rounds() and not @entries.any(entry => entry.round > round)
+}
+
 // It's none if the request is refused.
 fn Model.after(self, request: Request, now: Size) -> Model? {
   round = now + 1
-  if round == @plan.timing.rounds() or @entries.any(entry => entry.round > round) { return none }
+  if not @can_change(round) { return none }
   listed = @entries.filter(entry => entry.round == round).map(entry => entry.dancer)
   var next = self
   match request {
@@ -143,14 +147,18 @@ fn Model.after(self, request: Request, now: Size) -> Model? {
       next.entries.retain(entry => entry.round != round or entry.dancer != dancer)
       if listed.size == 1 { next.picks.retain(pick => pick.round != round) }
     }
-    :pick(step) => {
-      if listed.is_empty() or not everyone_would_meet(@present_in(round), step) { return none }
-      next.picks.push(Pick { round, step })
-    }
   }
 
   if not Role.all.all(role => next.present_in(round).any(it => it.role == role)) { return none }
   next
+}
+
+// It's none if the pick is refused.
+fn Model.after_pick(self, step: Step, now: Size) -> Model? {
+  round = now + 1
+  if not @can_change(round) or not @entries.any(entry => entry.round == round) { return none }
+  if not everyone_would_meet(@present_in(round), step) { return none }
+  Model { ..self, picks: @picks + [Pick { round, step }] }
 }
 
 fn everyone_would_meet(present: [Dancer], step: Step) -> Bool {
@@ -185,7 +193,17 @@ test "any mix of entries, picks, taking back and going back agrees with the mode
       1..=3 => :leave(dancer)
       4..=7 => :come_back(dancer)
       8..=10 => :take_back(dancer)
-      11..=14 => :pick(1 + dice.below(60))
+      11..=14 => {
+        step: Step = 1 + dice.below(60)
+        if model.after_pick(step, round) is some(next) {
+          class.pick(round, step)
+          model = next
+        } else {
+          expect class.pick(round, step) fails _
+        }
+
+        continue
+      }
       else => {
         round = (round + if dice.below(4) == 0 { -1 } else { 1 }).clamp(0, plan.timing.rounds() - 1)
         continue

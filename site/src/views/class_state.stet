@@ -1,6 +1,7 @@
 // The state of a class that's being run, and all that changes it.
 import /site/src/rules/attendance { Attendance, Refusal, Request }
 import /site/src/rules/plan { Plan }
+import /site/src/rules/rotation { Step }
 import /site/src/rules/stopwatch { Stopwatch, progress }
 import ./bell { read_clock_and_ring }
 import ./device { Device }
@@ -22,6 +23,7 @@ pub type Event =
   | start_or_pause
   | go_to(round: Size)
   | enter(Request)
+  | pick(Step)
   | show(Pane)
 
 // A browser gives a page its sound only at a press, and may take it away again at any time.
@@ -38,7 +40,7 @@ pub helper running_class(plan: Plan) {
   pub var attendance = Attendance(plan)
   var has_had_entries = false
 
-  // Why the last request was refused, and in which round.
+  // Why the last request or pick was refused, and in which round.
   var refused: (Refusal, Size)? = none
 
   // The call would send the dancers the wrong way in a round that the class has gone back to.
@@ -72,13 +74,13 @@ pub helper running_class(plan: Plan) {
         @watch.set(round * plan.timing.round_seconds() * 1000, now_ms)
       }
       :enter(request) => {
-        @attendance.enter(@round, request) catch why {
-          @refused = (why, @round)
-          return
-        }
-
+        @attendance.enter(@round, request) catch why { return refuse(why) }
         @refused = none
         @has_had_entries = true
+      }
+      :pick(step) => {
+        @attendance.pick(@round, step) catch why { return refuse(why) }
+        @refused = none
       }
       :show(pane) => {
         @pane = pane
@@ -92,6 +94,8 @@ pub helper running_class(plan: Plan) {
       @pane = :circle
     }
   }
+
+  fn refuse(why: Refusal) { @refused = (why, @round) }
 
   // A claim in app.stet sees to it that the teacher has been asked.
   pub fn start_over() {

@@ -43,6 +43,7 @@ pub view ClassTimer(plan: Plan, on.close) {
             phase={@class.phase}
             refusal={@class.refusal}
             on.enter={@class.handle(:enter(value))}
+            on.pick={@class.handle(:pick(value))}
           />
           :so_far => <SoFar attendance={@class.attendance} round={@class.round}/>
         }

@@ -1,6 +1,7 @@
 // Where the teacher enters who arrives, leaves or comes back, and picks the new circle's step.
 import /site/src/rules/attendance { Attendance, Entry, Movement, Refusal, Request }
 import /site/src/rules/dancers { Dancer, Role, max_headcount }
+import /site/src/rules/rotation { Step }
 import /site/src/rules/stopwatch { Phase }
 import ./step_picker { StepPicker }
 import ./words { places }
@@ -39,6 +40,7 @@ pub view Entries(
   phase: Phase,
   refusal: Refusal?,
   on.enter: Request,
+  on.pick: Step,
 ) {
   live closed = why_closed(attendance, round, phase)
   live due = attendance.entries_after(round)
@@ -71,7 +73,7 @@ pub view Entries(
             <StepPicker
               rotation={attendance.lineups[round + 1].rotation()}
               picked={attendance.picks.get(round + 1)}
-              on.pick={on.enter(:pick(value))}
+              on.pick={on.pick(value)}
             />
           }
           if @due.is_empty() { <p class="muted">"Nobody is due to arrive or leave."</p> }
