@@ -44,7 +44,7 @@ const light = Array.from({ length: 256 }, (_, byte) => byte / 255)
 
 // WCAG's ratio between the lightest and the darkest of these, from 1 to 21.
 export function contrast(luminances) {
-  const [darkest, lightest] = [Math.min, Math.max].map(pick => luminances.reduce((a, b) => pick(a, b)))
+  const [darkest, lightest] = [Math.min, Math.max].map(extreme => luminances.reduce((a, b) => extreme(a, b)))
   return (lightest + 0.05) / (darkest + 0.05)
 }
 

@@ -1,4 +1,4 @@
-import ./walkthrough { partners_in, walk_through }
+import ./walkthrough { partners_by_round, walk_through }
 
 fn class(leaders: Headcount, followers: Headcount, step: Step) -> Rotation {
   Rotation { circle: Circle { leaders, followers }, step }
@@ -21,7 +21,7 @@ fn longest_wait_on_the_floor(rotation: Rotation) -> Int {
   var longest = 0
   for dancer in rotation.circle.dancers(:leader) + rotation.circle.dancers(:follower) {
     var run = 0
-    for partner in partners_in(history, dancer) {
+    for partner in partners_by_round(history, dancer) {
       run = if partner is none { run + 1 } else { 0 }
       longest = max(longest, run)
     }

@@ -1,6 +1,6 @@
 import ./circle { Circle }
 import ./dancers { Role, follower, leader }
-import ./walkthrough { partners_in, walk_through }
+import ./walkthrough { partners_by_round, walk_through }
 
 const salsa = Circle { leaders: 8, followers: 11 }
 
@@ -28,7 +28,7 @@ test "a step that makes loops can leave a dancer waiting all evening" {
 test "a card matches the walk round the circle" (rotation: Rotation, rounds: u8) {
   history = walk_through(rotation, rounds % 70)
   for dancer in Role.all.flat_map(role => rotation.circle.dancers(role)) {
-    expect card_of(rotation, dancer, rounds % 70).partners == partners_in(history, dancer)
+    expect card_of(rotation, dancer, rounds % 70).partners == partners_by_round(history, dancer)
   }
 }
 
@@ -41,7 +41,7 @@ expect wait_range(Rotation { circle: Circle { leaders: 3, followers: 0 }, step: 
 test "meetings match the walk round the circle" (rotation: Rotation, rounds: u8) {
   history = walk_through(rotation, max(rounds, rotation.circle.size()))
   for dancer in rotation.circle.dancers(:leader) {
-    partners = partners_in(history, dancer)
+    partners = partners_by_round(history, dancer)
     expect meetings_of(rotation, dancer, rounds)
       == rotation.circle.dancers(:follower).map(other => Meeting {
         first_round: partners.find(other),

@@ -1,5 +1,5 @@
 import ./circle { Circle }
-import ./walkthrough { partners_in, walk_through }
+import ./walkthrough { partners_by_round, walk_through }
 
 test "eleven spots are one loop, unless the step is a whole lap" {
   step = each(1..=12)
@@ -21,7 +21,7 @@ test "a step is complete just when walking round meets everyone" (rotation: Rota
   circle = rotation.circle
   history = walk_through(rotation, circle.size())
   meets_all = circle.dancers(:leader).all(dancer => {
-    partners = partners_in(history, dancer)
+    partners = partners_by_round(history, dancer)
     circle.dancers(:follower).all(other => partners.has(other))
   })
 
@@ -33,7 +33,7 @@ test "each mover of a loop meets just the hosts of that loop" (rotation: Rotatio
   expect loops(rotation).sum(it => it.movers.size) == rotation.circle.size()
   for group in loops(rotation) {
     for mover in group.movers {
-      met = Set.of(partners_in(history, mover).filter_map(partner => partner))
+      met = Set.of(partners_by_round(history, mover).filter_map(partner => partner))
       expect met == Set.of(group.hosts)
     }
   }

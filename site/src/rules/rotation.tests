@@ -1,5 +1,5 @@
 import ./dancers { follower, leader }
-import ./walkthrough { partners_in, walk_through }
+import ./walkthrough { partners_by_round, walk_through }
 
 const salsa = Circle { leaders: 8, followers: 11 }
 
@@ -17,7 +17,7 @@ test "partners are those found by walking everyone round" (rotation: Rotation) {
   for role in Role.all {
     for index in 0..rotation.circle.headcount(role) {
       dancer = Dancer { role, index }
-      for round, partner in partners_in(history, dancer) {
+      for round, partner in partners_by_round(history, dancer) {
         expect rotation.partner_of(dancer, round) == partner
       }
     }

@@ -30,7 +30,7 @@ pub fn walk_through(rotation: Rotation, rounds: Int) -> List<List<Stand>> {
 }
 
 // Who a dancer is with in each of the first rounds.
-pub fn partners_in(history: [List<Stand>], dancer: Dancer) -> List<Dancer?> {
+pub fn partners_by_round(history: [List<Stand>], dancer: Dancer) -> List<Dancer?> {
   history.map(stands => {
     stand = stands.first_where(it => it.mover == dancer or it.host == dancer)
       else panic("every dancer stands somewhere")

@@ -26,11 +26,19 @@ const figure_columns = [
 fn round_column(round: Int) -> Column { column("{round}", "R{round + 1}", has_data: false) }
 
 // The figures that the table can be sorted by.
-data Tally { index: Int, met: Int, dances: Int, waits: Int, rest_seconds: Int, longest_wait: Int }
-Tally is fields.Fields
+data CardFigures {
+  index: Int,
+  met: Int,
+  dances: Int,
+  waits: Int,
+  rest_seconds: Int,
+  longest_wait: Int,
+}
 
-fn tally(card: Card, round_seconds: Int) -> Tally {
-  Tally {
+CardFigures is fields.Fields
+
+fn figures_of(card: Card, round_seconds: Int) -> CardFigures {
+  CardFigures {
     index: card.dancer.index,
     met: card.met().size,
     dances: card.dances(),
@@ -102,10 +110,10 @@ pub view DanceCards(plan: Plan) {
 
 view CardTable(cards: List<Card>, role: Role, rounds_shown: Size, others: Int, round_seconds: Int) {
   var query = Query { page_size: max_headcount }
-  live tallies = cards.map(card => tally(card, round_seconds))
+  live rows = cards.map(card => figures_of(card, round_seconds))
   live columns = figure_columns + List.filled_by(rounds_shown, round => round_column(round))
   live table =
-    data_table.table(@tallies, row => "{row.index}", @columns, @query, on.query: @query = value)
+    data_table.table(@rows, row => "{row.index}", @columns, @query, on.query: @query = value)
 
   <data_table.Table
     table={@table}

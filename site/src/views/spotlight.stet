@@ -19,16 +19,16 @@ pub fn story_so_far(rotation: Rotation, dancer: Dancer, round: Size) -> Text {
 }
 
 // This does for the keyboard what a click on the floor does for the pointer.
-pub view DancerPicker(circle: Circle, picked: Dancer?, on.pick: Dancer?) {
+pub view SpotlightChooser(circle: Circle, spotlit: Dancer?, on.spotlight: Dancer?) {
   live everyone = Role.all.flat_map(role => circle.dancers(role))
 
   <select
     aria-label="Spotlight"
-    value={picked.map(dancer => dancer.tag()) else ""}
-    on.change={on.pick(@everyone.first_where(dancer => dancer.tag() == value))}
+    value={spotlit.map(dancer => dancer.tag()) else ""}
+    on.change={on.spotlight(@everyone.first_where(dancer => dancer.tag() == value))}
   >
     <option value="">
-      if picked is none { "Spotlight…" } else { "Nobody" }
+      if spotlit is none { "Spotlight…" } else { "Nobody" }
     </option>
     for dancer in @everyone key dancer {
       <option value={dancer.tag()}>{dancer.tag()}</option>

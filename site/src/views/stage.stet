@@ -5,7 +5,7 @@ import /site/src/rules/dancers { Dancer }
 import /site/src/rules/plan { Plan }
 import /site/src/rules/timing { clock }
 import ./floor { PlannedFloor }
-import ./spotlight { DancerPicker, story_so_far }
+import ./spotlight { SpotlightChooser, story_so_far }
 import ./words { instruction, who_sits_out }
 
 const preview_pace = 1800ms
@@ -20,14 +20,14 @@ pub view Stage(plan: Plan) {
   var chosen_round: Size = 0
   var is_playing = false
   var glides = false
-  var picked: Dancer? = none
+  var chosen_dancer: Dancer? = none
 
   // A cycle that outlasts the practice can still be watched to its end.
   live last_round: Size = max(plan.timing.rounds(), cycle_length(plan.rotation)) - 1
   live round = min(@chosen_round, @last_round)
 
-  // Whoever was picked may have left the class since.
-  live spotlit: Dancer? = if @picked is some(dancer) and plan.rotation.circle.has(dancer) {
+  // Whoever was chosen may have left the class since.
+  live spotlit: Dancer? = if @chosen_dancer is some(dancer) and plan.rotation.circle.has(dancer) {
     dancer
   } else {
     none
@@ -79,7 +79,7 @@ pub view Stage(plan: Plan) {
       round={@round}
       glides={@glides}
       spotlit={@spotlit}
-      on.spotlight={@picked = if @spotlit == value { none } else { value }}
+      on.spotlight={@chosen_dancer = if @spotlit == value { none } else { value }}
     />
     <div class="commentary">
       <p class="caption" role="status">
@@ -89,7 +89,11 @@ pub view Stage(plan: Plan) {
           {who_sits_out(plan.rotation.waiting_in(@round))}
         }
       </p>
-      <DancerPicker circle={plan.rotation.circle} picked={@spotlit} on.pick={@picked = value}/>
+      <SpotlightChooser
+        circle={plan.rotation.circle}
+        spotlit={@spotlit}
+        on.spotlight={@chosen_dancer = value}
+      />
     </div>
     <div class="transport">
       <button class="primary" disabled={@last_round == 0} on.click={@is_playing = not @is_playing}>
