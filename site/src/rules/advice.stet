@@ -74,10 +74,10 @@ pub fn untangled(rotation: Rotation) -> Rotation {
   claim never panics
   claim result.circle == rotation.circle
   claim is_complete(result) == (rotation.circle.couples() > 0)
-  claim if is_complete(rotation) { result == rotation }
   claim if is_complete(result) { is_nearest_complete(result, rotation.step) }
 
-  // Nobody is told to walk past their own spot, unless the teacher chose that.
+  // Even in a class that lacks a role, nobody is told to walk past their own spot, unless the
+  // teacher chose that.
   claim result.step == rotation.step or result.step < rotation.circle.size()
 
   if loop_count(rotation) == 1 { return rotation }
@@ -145,9 +145,6 @@ pub fn helpful_swaps(rotation: Rotation) -> List<Swap> {
   }
 
   claim every swap in result { is_nearest_complete(swap.rotation, rotation.step) }
-  claim every swap in result {
-    swap.rotation.step == rotation.step or swap.rotation.step < swap.rotation.circle.size()
-  }
 
   // It asks for just as many volunteers as change roles, and they come from the larger one.
   claim every swap in result {

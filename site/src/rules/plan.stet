@@ -17,8 +17,8 @@ pub data Plan { rotation: Rotation, timing: Timing }
 
 pub fn Setup.plan(self) -> Plan? {
   claim never panics
-  claim if result is some(plan) { plan.setup() == self } else { @leaders + @followers == 0 }
   claim (result is none) == (@leaders + @followers == 0)
+  claim if result is some(plan) { plan.setup() == self }
   claim if result is some(plan) {
     plan.rotation.circle.leaders == @leaders
       and plan.rotation.circle.followers == @followers

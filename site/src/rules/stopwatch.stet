@@ -17,13 +17,14 @@ pub fn Stopwatch.new() -> Stopwatch {
 
 // A running watch goes on by as much as the clock has since it was last read, and a paused one
 // stands still.
-spec fn Stopwatch.gain_ms(self, now_ms: Int) -> i128 {
-  if @is_running and now_ms > @read_at_ms { i128(now_ms) - i128(@read_at_ms) } else { 0 }
+spec fn Stopwatch.gain_ms(self, now_ms: Int) -> Int {
+  // Whatever the device's clock says, what's been danced stays danced.
+  claim result >= 0
+
+  if @is_running and now_ms > @read_at_ms { now_ms - @read_at_ms } else { 0 }
 }
 
 pub fn Stopwatch.catch_up(edit self, now_ms: Int) {
-  // Whatever the device's clock says, what's been danced stays danced.
-  claim @elapsed_ms >= old @elapsed_ms
   claim @elapsed_ms == old @elapsed_ms + old @gain_ms(now_ms)
   claim @is_running == old @is_running and @read_at_ms == now_ms
 
