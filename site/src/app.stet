@@ -14,7 +14,7 @@ const config = site.Config { base: "./" }
 with Device = BrowserDevice {}
 
 // Whatever is pressed, a class isn't started over until the teacher has said yes. The claim is here
-// since only in the main file does it cover the whole page, including any control that's added later.
+// because only one in the main file covers the whole page, with any control that's added later.
 claim before running_class.start_over() { dialog.confirm returned true }
 
 view Page() {

@@ -16,9 +16,9 @@ pub fn Role.other(self) -> Role {
   if self == :leader { :follower } else { :leader }
 }
 
-// Each role is counted from zero. In a Rotation, the count goes clockwise from the top of the circle
-// as it first stands. In a new circle that's true only of the seats (see lineup.stet), since dancers
-// keep their numbers: there may be gaps, and any mover may be at the top.
+// Each role is counted from zero. In a Rotation, the count goes clockwise from the top of the
+// circle as it first stands. In a new circle that's true only of the seats (see lineup.stet), since
+// dancers keep their numbers: there may be gaps, and any mover may be at the top.
 pub data Dancer { role: Role, index: Int }
 
 pub fn leader(index: Int) -> Dancer { Dancer { role: :leader, index } }

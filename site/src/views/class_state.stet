@@ -51,15 +51,19 @@ pub helper running_class(plan: Plan) {
   pub live seconds_left = @at.seconds_left
   pub live phase = @watch.phase(plan.timing, @has_had_entries)
   pub live is_under_way = @phase is :running | :paused
-  pub live refusal: Refusal? =
-    if @refused is some((why, when)) and when == @round { why } else { none }
+
+  pub live refusal: Refusal? = if @refused is some((why, when)) and when == @round {
+    why
+  } else {
+    none
+  }
 
   live seconds_in = plan.timing.round_seconds() - @seconds_left
   live has_gone_on = @round > 0 and @gone_back_to != @round
   pub live is_changing = @phase == :running and @has_gone_on and @seconds_in < change_seconds
 
-  // The clock is read first, so that a round which has begun is never altered. That also comes before
-  // asking for the sound, so that a change which passed in silence isn't rung as the sound returns.
+  // The clock is read first, so that a round which has begun is never altered, and a change which
+  // passed in silence isn't rung as the sound returns.
   pub fn handle(event: Event) {
     round_before = @round
     (caught_up, now_ms) = read_clock_and_ring(@watch, plan.timing, @has_bell)

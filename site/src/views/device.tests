@@ -1,5 +1,5 @@
-// It does nothing, so a test can count what the timer asked of it. Nor does it give a beat, which in
-// Chromium would come by the real clock, and have the timer look at the test's at any moment.
+// It does nothing, so a test can count what the timer asked of it. Nor does it give a beat, which
+// in Chromium would come by the real clock, and have the timer look at the test's at any moment.
 pub data QuietDevice {}
 
 pub QuietDevice is Device {

@@ -24,8 +24,8 @@ pub helper timer_questions(class: running_class, on.close) {
     if is_sure { class.start_over() }
   }
 
-  // Its presses may bring the sound back, as the timer's others do. They don't read the clock, so the
-  // teacher is asked whenever the screen shows a class that's under way.
+  // Its presses may bring the sound back, as the timer's others do. They don't read the clock, so
+  // the teacher is asked whenever the screen shows a class that's under way.
   pub action ask_to_close() {
     skip if running
 
